@@ -4,6 +4,7 @@
 // Power in kW, or energy in kWh. A load is steady for its hour, so the two are the same number.
 pub type Kw = Decimal(1)
 pub type Power = Kw where 0 <= it <= 99.9
+pub type Load = Kw where 0 <= it <= 400  // The three appliances and the rest of the home together.
 pub type Charge = Kw where 0 <= it <= 250
 
 // A meter reports an hour's use with one more decimal than an appliance's label has.
@@ -19,6 +20,8 @@ pub type Fee = Kroner where 0 <= it <= 99_999
 
 // Kroner, with enough places to hold any energy times any price.
 pub type Cost = Decimal(5)
+
+pub fn as_peak(load: Load) -> Peak { MeteredKw.units(load.units * 10) }
 
 pub fn cost_of(energy: Kw, price: Price) -> Cost { Cost.units(energy.units * price.units) }
 

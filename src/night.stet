@@ -1,0 +1,62 @@
+// One grid of appliances by hour, with all that its bill and its plan depend on.
+import time { Date }
+import ./calendar { Evening }
+import ./home { Home, Usage }
+import ./peaks { Reading }
+import ./tariff { Tariff }
+import ./units { Kw, Load, Price }
+
+pub data Hour { start: Moment, clock: time.Hour, price: Price?, usage: Usage }
+
+pub data Night {
+  evening: Evening,
+  hours: List<Hour>,
+  home: Home,
+  tariff: Tariff,
+  past_peaks: List<Reading>,
+}
+
+pub fn Hour.is_morning(self) -> Bool { @clock < calendar.noon }
+
+pub fn Hour.name(self) -> Text { calendar.time_name(@start) }
+
+pub fn Night.morning(self) -> Date { calendar.morning_after(@evening) }
+
+pub fn Night.day_of(self, hour: Hour) -> Date {
+  if hour.is_morning() { @morning() } else { @evening }
+}
+
+pub fn Night.load(self, hour: Hour) -> Load { @home.load(hour.usage) }
+
+pub fn Night.is_over_fuse(self, hour: Hour) -> Bool { @load(hour) > @home.fuse }
+
+pub fn Night.is_plugged_in(self, hour: Hour) -> Bool { @home.car.stay.includes(hour.clock) }
+
+// Returns the kWh that the car gets between being plugged in and leaving.
+pub fn Night.charged(self) -> Kw {
+  @hours.sum(hour => if @is_plugged_in(hour) { Kw(hour.usage.car) } else { 0 })
+}
+
+// Returns the kWh that the car will be missing when it leaves.
+pub fn Night.shortfall(self) -> Kw {
+  // It's what the car needs, less what it gets in time.
+  claim result.units == max(@home.car.need.units - charged_in_time(self), 0)
+
+  max(@home.car.need - @charged(), 0)
+}
+
+spec fn charged_in_time(night: Night) -> Int {
+  night.hours.sum(hour => if is_in_time(night.home.car.stay, hour.clock) {
+    hour.usage.car.units
+  } else {
+    0
+  })
+}
+
+spec fn is_in_time(stay: home.Stay, clock: Int) -> Bool {
+  if stay.arrival >= 12 {
+    clock >= stay.arrival or clock < stay.departure
+  } else {
+    stay.arrival <= clock < stay.departure
+  }
+}
