@@ -1,0 +1,116 @@
+// What a night costs: its energy, and what its peaks do to the monthly fee.
+import time { YearMonth }
+import ./home { Usage }
+import ./night { Hour, Night }
+import ./peaks { Reading, counted_peaks }
+import ./units { Cost, Fee, Kroner, Load, MeteredKw, as_peak, cost_of }
+
+const all_loads: List<Load> = List.filled_by(4001, tenths => Load(units.Kw.units(tenths)))
+
+// A night touches two days, so it has two peaks: one before midnight, and one after.
+pub data DailyPeaks { evening: Load = 0, morning: Load = 0 }
+
+pub data MonthlyFee { month: YearMonth, counted: List<Reading>, step: Size, fee: Fee }
+
+pub fn DailyPeaks.on_day_of(self, hour: Hour) -> Load {
+  if hour.is_morning() { @morning } else { @evening }
+}
+
+pub fn DailyPeaks.replaced(self, hour: Hour, load: Load) -> DailyPeaks {
+  if hour.is_morning() {
+    DailyPeaks { ..self, morning: load }
+  } else {
+    DailyPeaks { ..self, evening: load }
+  }
+}
+
+pub fn DailyPeaks.raised(self, hour: Hour, load: Load) -> DailyPeaks {
+  @replaced(hour, max(@on_day_of(hour), load))
+}
+
+pub fn daily_peaks(night: Night) -> DailyPeaks {
+  // Each day's peak is the load of its highest hour.
+  claim every hour in night.hours {
+    night.load(hour) <= if hour.clock < 12 { result.morning } else { result.evening }
+  }
+
+  claim result.evening == 0
+    or any hour in night.hours { hour.clock >= 12 and night.load(hour) == result.evening }
+  claim result.morning == 0
+    or any hour in night.hours { hour.clock < 12 and night.load(hour) == result.morning }
+
+  var highest = DailyPeaks {}
+  for hour in night.hours { highest = highest.raised(hour, night.load(hour)) }
+  highest
+}
+
+// Returns the peaks that the night would have with all three appliances off.
+pub fn idle_peaks(night: Night) -> DailyPeaks {
+  var highest = DailyPeaks {}
+  for hour in night.hours { highest = highest.raised(hour, hour.usage.other) }
+  highest
+}
+
+// Returns the fee for the night's month if it had these peaks, and for the next month too if that
+// begins at midnight.
+pub fn monthly_fees(night: Night, tonight: DailyPeaks) -> List<MonthlyFee> {
+  own = [
+    Reading { day: night.evening, peak: as_peak(tonight.evening) },
+    Reading { day: night.morning(), peak: as_peak(tonight.morning) },
+  ]
+  readings = night.past_peaks + own
+  var months = own.map(reading => reading.day.year_month())
+  months.dedup()
+  months.map(month => {
+    counted = counted_peaks(readings, month)
+    step = night.tariff.step_for(counted.map(reading => reading.peak))
+    MonthlyFee { month, counted, step, fee: night.tariff.steps[step].fee }
+  })
+}
+
+pub fn total_fee(night: Night, tonight: DailyPeaks) -> Kroner {
+  monthly_fees(night, tonight).sum(monthly => monthly.fee)
+}
+
+// This rounds down, so that it never shows a line that the average hasn't reached.
+pub fn MonthlyFee.average(self) -> MeteredKw {
+  @counted.sum(reading => reading.peak).div(@counted.size, :down)
+}
+
+// Returns the cost of the hours that have a price.
+pub fn energy_cost(night: Night) -> Cost {
+  night.hours
+    .filter_map(hour => hour.price.map(price => cost_of(night.load(hour), price)))
+    .sum(cost => cost)
+}
+
+// Returns how much more the monthly fee is than it would be with the appliances off.
+pub fn added_fee(night: Night) -> Kroner {
+  total_fee(night, daily_peaks(night)) - total_fee(night, idle_peaks(night))
+}
+
+// Returns all that the night adds to the family's bill.
+pub fn night_cost(night: Night) -> Cost { energy_cost(night) + units.as_cost(added_fee(night)) }
+
+// Returns how much the fee would rise from what it is now, if this ran in that hour.
+pub fn fee_rise_if(night: Night, hour: Hour, usage: Usage) -> Kroner {
+  now = daily_peaks(night)
+  total_fee(night, now.raised(hour, night.home.load(usage))) - total_fee(night, now)
+}
+
+// Returns the lowest load at which this hour raises the fee above the idle home's, if there is one.
+// The two days share an average, so this allows for the other day's peak, unless that raises the
+// fee by itself and has to come down anyway.
+pub fn step_line(night: Night, hour: Hour) -> Load? {
+  idle = idle_peaks(night)
+  idle_fee = total_fee(night, idle)
+  beside_other_day = daily_peaks(night).replaced(hour, idle.on_day_of(hour))
+  base = if total_fee(night, beside_other_day) > idle_fee { idle } else { beside_other_day }
+  all_loads.get(
+    all_loads.partition_point(load => total_fee(night, base.raised(hour, load)) <= idle_fee)
+  )
+}
+
+pub fn raises_fee(night: Night, hour: Hour) -> Bool {
+  step_line(night, hour) is some(line) and night.load(hour) >= line
+}
