@@ -26,6 +26,15 @@ pub fn Night.day_of(self, hour: Hour) -> Date {
   if hour.is_morning() { @morning() } else { @evening }
 }
 
+pub fn Night.schedule(self) -> List<Usage> { @hours.map(hour => hour.usage) }
+
+pub fn Night.with_schedule(self, schedule: [Usage]) -> Night {
+  require schedule.size == @hours.size
+
+  hours = List.filled_by(@hours.size, at => Hour { ..@hours[at], usage: schedule[at] })
+  Night { ..self, hours }
+}
+
 pub fn Night.load(self, hour: Hour) -> Load { @home.load(hour.usage) }
 
 pub fn Night.is_over_fuse(self, hour: Hour) -> Bool { @load(hour) > @home.fuse }
