@@ -11,7 +11,7 @@ pub fn Offer.cost(self, amount: Int) -> Int { @fixed_cost + amount * @unit_cost 
 
 // Lowers each of the costs to what it would be with part of the amount taken from the offer, and
 // the rest from the later hours.
-pub fn lower_by(edit costs: Costs, offer: Offer, later: Costs) {
+pub fn lower_by(edit costs: Costs, offer: Offer, later: [Int?]) {
   require later.size == costs.size
 
   // Each unit that's left for later saves `unit_cost`, whatever the total is. So the best amount to

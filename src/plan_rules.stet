@@ -27,10 +27,10 @@ pub fn is_under_way(night: Night, window: Window) -> Bool {
     and hour.usage.car > 0
 }
 
-pub spec fn keeps_the_rules(night: Night, window: Window, plan: [Usage]) -> Bool {
+pub fn keeps_the_rules(night: Night, window: Window, plan: [Usage]) -> Bool {
   plan.size == night.hours.size
     and window.end <= plan.size
-    and every usage in plan { is_within_fuse(night.home, usage) }
+    and plan.all(usage => is_within_fuse(night.home, usage))
     and every at, usage in plan {
       if window.start <= at < window.end {
         may_replace(night.home, night.hours[at].usage, usage)
@@ -42,7 +42,7 @@ pub spec fn keeps_the_rules(night: Night, window: Window, plan: [Usage]) -> Bool
     and (not night.home.car.is_continuous or charges_in_one_run(night, window, plan))
 }
 
-pub spec fn is_within_fuse(house: home.Home, usage: Usage) -> Bool {
+fn is_within_fuse(house: home.Home, usage: Usage) -> Bool {
   heater = if usage.heater { house.heater.power.units } else { 0 }
   dishwasher = if usage.dishwasher { house.dishwasher.power.units } else { 0 }
   usage.other.units + usage.car.units + heater + dishwasher <= house.fuse.units
@@ -50,20 +50,20 @@ pub spec fn is_within_fuse(house: home.Home, usage: Usage) -> Bool {
 
 // A plan leaves the rest of the home and any continuous appliance alone, and only asks the charger
 // for what it can give.
-pub spec fn may_replace(house: home.Home, entered: Usage, planned: Usage) -> Bool {
+fn may_replace(house: home.Home, entered: Usage, planned: Usage) -> Bool {
   planned.other == entered.other
     and (not house.heater.is_continuous or planned.heater == entered.heater)
     and (not house.dishwasher.is_continuous or planned.dishwasher == entered.dishwasher)
     and (planned.car == 0 or house.car.charger.lowest <= planned.car <= house.car.charger.highest)
 }
 
-spec fn keeps_running_time(night: Night, plan: [Usage]) -> Bool {
+fn keeps_running_time(night: Night, plan: [Usage]) -> Bool {
   plan.count(usage => usage.heater) == night.hours.count(hour => hour.usage.heater)
     and plan.count(usage => usage.dishwasher) == night.hours.count(hour => hour.usage.dishwasher)
 }
 
 // Once the car has stopped it doesn't start again, even if it started before the window.
-spec fn charges_in_one_run(night: Night, window: Window, plan: [Usage]) -> Bool {
+fn charges_in_one_run(night: Night, window: Window, plan: [Usage]) -> Bool {
   first = if is_under_way(night, window) { window.start - 1 } else { window.start }
   every later in first..min(window.end, plan.size) {
     every earlier in first..later {

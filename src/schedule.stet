@@ -90,7 +90,7 @@ fn Problem.fill_tables(self, edit tables: Map<Stage, Costs>, stage: Stage, size:
   tables[stage] = table
 }
 
-fn table_for(tables: Map<Stage, Costs>, stage: Stage) -> read Costs {
+fn table_for(tables: Map<Stage, Costs>, stage: Stage) -> [Int?] {
   tables.get(stage) else panic("every stage that can be reached has a table")
 }
 

@@ -1,0 +1,119 @@
+// Proposes a plan, by weighing cheap hours against the monthly fee.
+//
+// Higher peaks never make the energy dearer, and never make the fee cheaper. So no plan whose peaks
+// are in some range can beat the energy cost at the top of that range plus the fee at its bottom.
+// The search halves the range with the best such bound, until a real plan meets it.
+import ./bill { DailyPeaks }
+import ./home { Usage }
+import ./night { Hour, Night }
+import ./plan_rules { Window, keeps_the_rules, open_hours }
+import ./schedule
+import ./units { Cost, Kw, Load }
+
+pub type Refusal =
+  | no_price(Hour)
+  | over_fuse(Hour)  // What a plan can't move is already too much.
+  | no_room          // The appliances that it can move don't fit, even without the car.
+
+// Plans are compared by these in turn, and lower is better.
+data Score { shortfall: Kw, cost: Cost, switches_changed: Int, higher_peak: Load, lower_peak: Load }
+Score is Ordered
+
+// The plans whose peaks are from `low` to `high`. None of them scores better than `bound`. `plan`
+// is the best schedule under `high`, or under the top of the range that this one was cut from.
+data PeakRange { low: DailyPeaks, high: DailyPeaks, plan: List<Usage>, bound: Score }
+
+// Returns what should run in each hour of the night.
+pub fn propose(night: Night, now: Moment) -> List<Usage> {
+  claim if succeeds { keeps_the_rules(night, open_hours(night, now), result) }
+
+  window = open_hours(night, now)
+  if night.hours[window.start..window.end].first_where(hour => hour.price is none) is some(hour) {
+    fail Refusal.no_price(hour)
+  }
+
+  fixed = without_movable(night, window)
+  if fixed.hours.first_where(hour => fixed.is_over_fuse(hour)) is some(hour) {
+    fail Refusal.over_fuse(hour)
+  }
+
+  plan = search(night, window, bill.daily_peaks(fixed)) else fail Refusal.no_room
+  if not keeps_the_rules(night, window, plan) { panic("the search broke a rule") }
+  plan
+}
+
+fn without_movable(take night: Night, window: Window) -> Night {
+  for at in window.start..window.end {
+    edit usage = night.hours[at].usage
+    usage.car = 0
+    if not night.home.heater.is_continuous { usage.heater = false }
+    if not night.home.dishwasher.is_continuous { usage.dishwasher = false }
+  }
+
+  night
+}
+
+fn search(night: Night, window: Window, lowest: DailyPeaks) -> List<Usage>? {
+  highest = DailyPeaks { evening: night.home.fuse, morning: night.home.fuse }
+  cheapest = try schedule.best_under(night, window, highest)
+  var ranges: List<PeakRange> = [PeakRange(night, lowest, highest, cheapest)]
+  loop {
+    next =
+      ranges.find_min_by(range => range.bound) else panic("the best plan's range is never dropped")
+    PeakRange { low, high, plan, bound } = ranges.swap_remove(next)
+    reached = bill.daily_peaks(night.with_schedule(plan))
+    if score(night, plan, reached) <= bound { return plan }
+
+    if reached.evening <= high.evening and reached.morning <= high.morning {
+      for (bottom, top) in halves(low, high) {
+        ranges.push(PeakRange(night, bottom, top, copy plan))
+      }
+    } else if schedule.best_under(night, window, high) is some(fitting) {
+      ranges.push(PeakRange(night, low, high, fitting))
+    }
+  }
+}
+
+fn PeakRange.new(
+  night: Night,
+  low: DailyPeaks,
+  high: DailyPeaks,
+  take plan: List<Usage>,
+) -> PeakRange {
+  bound = score(night, plan, low)
+  PeakRange { low, high, plan, bound }
+}
+
+// Scores a plan as if it had these peaks.
+fn score(night: Night, plan: [Usage], peaks: DailyPeaks) -> Score {
+  planned = night.with_schedule(plan)
+  var switches_changed = 0
+  for at, hour in night.hours {
+    switches_changed += schedule.switches_changed(hour.usage, plan[at])
+  }
+
+  Score {
+    shortfall: planned.shortfall(),
+    cost: bill.energy_cost(planned) + units.as_cost(bill.total_fee(night, peaks)),
+    switches_changed,
+    higher_peak: max(peaks.evening, peaks.morning),
+    lower_peak: min(peaks.evening, peaks.morning),
+  }
+}
+
+// Cuts a range in two along its longer side.
+fn halves(low: DailyPeaks, high: DailyPeaks) -> [(DailyPeaks, DailyPeaks); 2] {
+  if high.evening - low.evening >= high.morning - low.morning {
+    middle = (low.evening + high.evening).div(2, :down)
+    [
+      (low, DailyPeaks { ..high, evening: middle }),
+      (DailyPeaks { ..low, evening: middle + 0.1 }, high),
+    ]
+  } else {
+    middle = (low.morning + high.morning).div(2, :down)
+    [
+      (low, DailyPeaks { ..high, morning: middle }),
+      (DailyPeaks { ..low, morning: middle + 0.1 }, high),
+    ]
+  }
+}
