@@ -46,6 +46,8 @@ pub fn time_name(moment: Moment) -> Text {
   if moment == first { "{clock} summer time" } else { "{clock} winter time" }
 }
 
+pub fn day_and_time(moment: Moment) -> Text { "{norway.format("%a", moment)} {time_name(moment)}" }
+
 pub fn day_name(date: Date) -> Text { zone.format("%a %-d %b", date.start_of_day()) }
 
 pub fn month_name(month: YearMonth) -> Text { zone.format("%B", month.first_day().start_of_day()) }

@@ -1,0 +1,63 @@
+// What the family should know about a night, in words. The screen and the printout both show these.
+import ./bill
+import ./calendar
+import ./night { Hour, Night }
+
+pub type Level = fine | caution | danger
+
+pub data Finding { level: Level, text: Text }
+
+// Returns the findings with the most serious first, so that a small screen still shows those.
+pub fn about(night: Night) -> List<Finding> {
+  all: [Finding?; 5] = [fuse(night), charge(night), charger(night), step(night), prices(night)]
+  all.filter_map(finding => finding).sorted_by(finding => -Int(finding.level))
+}
+
+fn fuse(night: Night) -> Finding? {
+  hours = try hours_where(night, hour => night.is_over_fuse(hour))
+  Finding { level: :danger, text: "Over the {night.home.fuse} kW main fuse at {hours}." }
+}
+
+fn charge(night: Night) -> Finding {
+  need = night.home.car.need
+  departure = "{night.home.car.stay.departure.zero_pad(2)}:00"
+  if night.shortfall() == 0 {
+    return Finding { level: :fine, text: "The car has its {need} kWh by {departure}." }
+  }
+
+  Finding {
+    level: :danger,
+    text: "The car is {night.shortfall()} kWh short at {departure}: it gets {night.charged()} of {need} kWh.",
+  }
+}
+
+fn charger(night: Night) -> Finding? {
+  hours = try hours_where(night, hour => not night.home.car.charger.can_give(hour.usage.car))
+  Finding { level: :danger, text: "The charger can't give the power that's set at {hours}." }
+}
+
+fn step(night: Night) -> Finding {
+  hours = hours_where(night, hour => bill.raises_fee(night, hour))
+    else return Finding { level: :fine, text: "These hours don't raise the monthly fee." }
+  Finding {
+    level: :caution,
+    text: "Step up: the monthly fee rises by {bill.added_fee(night)} kr because of {hours}.",
+  }
+}
+
+fn prices(night: Night) -> Finding? {
+  hours = try hours_where(night, hour => hour.price is none)
+  Finding { level: :caution, text: "Left out of the bill, with no price yet: {hours}." }
+}
+
+// Names the hours that pass the test, as in "18:00–20:00, 03:00–04:00", if there are any.
+fn hours_where(night: Night, test: fn(Hour) -> Bool) -> Text? {
+  var spans = List<Text>()
+  for run in night.hours.chunks_by(hour => test(hour)) {
+    if not test(run[0]) { continue }
+    if run.size == night.hours.size { return "all hours" }
+    spans.push("{run[0].name()}–{calendar.time_name(run[0].start + 1h * run.size)}")
+  }
+
+  if spans.is_empty() { none } else { spans.join(", ") }
+}
