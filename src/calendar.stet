@@ -16,12 +16,14 @@ pub fn hours_of(evening: Evening) -> List<ClockHour> {
   var hours = List<ClockHour>(), start = noon_on(evening)
   end = noon_on(morning_after(evening))
   while start < end {
-    hours.push(ClockHour { start, clock: norway.to_local(start).time.hour })
+    hours.push(ClockHour { start, clock: clock_at(start) })
     start += 1h
   }
 
   hours
 }
+
+pub fn clock_at(moment: Moment) -> time.Hour { norway.to_local(moment).time.hour }
 
 fn noon_on(date: Date) -> Moment {
   wall = zone.LocalTime { date, time: time.TimeOfDay { hour: noon, minute: 0, second: 0, ms: 0 } }

@@ -1,0 +1,66 @@
+// All that the family has entered, which is also what's saved.
+import json { Json }
+import time { Date }
+import ./calendar { Evening }
+import ./home { Home, Usage }
+import ./night { Hour, Night }
+import ./peaks { Reading }
+import ./tariff { Tariff }
+import ./units { Peak, Price }
+
+// An hour is known by the moment when it starts, since its time on the clock may come twice.
+pub data Household {
+  home: Home,
+  tariff: Tariff,
+  peaks: Map<Date, Peak> = Map(),
+  prices: Map<Moment, Price> = Map(),
+  usage: Map<Moment, Usage> = Map(),
+}
+
+pub Household is Json { is_saved = true }
+
+const first_guess = Usage { other: 1 }
+
+pub fn Household.new() -> Household { Household { home: Home.typical(), tariff: Tariff.typical() } }
+
+pub fn Household.night(self, evening: Evening) -> Night {
+  clock_hours = calendar.hours_of(evening)
+  habits = @habits_before(clock_hours[0].start)
+  months = [evening.year_month(), calendar.morning_after(evening).year_month()]
+  Night {
+    evening,
+    hours: clock_hours.map(hour => Hour {
+      start: hour.start,
+      clock: hour.clock,
+      price: @prices.get(hour.start),
+      usage: @usage.get(hour.start) else habits[hour.clock],
+    }),
+    home: @home,
+    tariff: @tariff,
+    past_peaks: @peaks.filter_map((day, peak) => if months.has(day.year_month()) {
+      Reading { day, peak }
+    } else {
+      none
+    }),
+  }
+}
+
+// Returns what last ran at each hour of the clock, apart from the car, which needs a new plan.
+fn Household.habits_before(self, limit: Moment) -> [Usage; 24] {
+  var habits = [first_guess; 24], latest = [Moment.epoch(); 24]
+  for start, usage in @usage {
+    if start >= limit { continue }
+    clock = calendar.clock_at(start)
+    if start > latest[clock] {
+      latest[clock] = start
+      habits[clock] = Usage { ..usage, car: 0 }
+    }
+  }
+
+  habits
+}
+
+// Every hour is stored, so that a later change to an earlier night can't alter this one.
+pub fn Household.set_schedule(edit self, evening: Evening, schedule: [Usage]) {
+  for position, hour in calendar.hours_of(evening) { @usage[hour.start] = schedule[position] }
+}

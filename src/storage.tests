@@ -1,0 +1,52 @@
+import system { FakeDisk }
+import tasks
+import ./helpers { evening, moment }
+import ./home
+
+with Fs, Disk, FileInfo, FileControl = FakeDisk.new()
+
+fn with_fuse(fuse: home.Rating) -> Household {
+  var household = Household.new()
+  household.home.fuse = fuse
+  household
+}
+
+test "what's saved is read back" {
+  var household = load("home.json")
+  household.peaks[evening("2027-01-03")] = 4.87
+  household.prices[moment("2027-10-31T01:00:00Z")] = -1.05
+  household.set_schedule(
+    evening("2027-10-30"),
+    List.filled(25, home.Usage { car: 2, heater: true }),
+  )
+  save("home.json", Household.new(), household)
+  expect load("home.json") == household
+}
+
+test "of two copies that save at once, one wins and the other is told" {
+  fuses: List<home.Rating> = [8, 9]
+  winners = tasks.map(fuses, fuse => {
+    save("home.json", Household.new(), with_fuse(fuse)) catch ChangedElsewhere(other) {
+      return other.found.home.fuse
+    }
+
+    fuse
+  })
+
+  expect winners.all(fuse => fuse == load("home.json").home.fuse)
+}
+
+test "a file that breaks a rule is neither read nor overwritten" {
+  (good, bad) = each(
+    (`"fuse":14.4`, `"fuse":-1`),
+    (`"lowest":1.4`, `"lowest":9`),
+    (`"arrival":17`, `"arrival":8`),
+    (`"fee":210`, `"fee":1`),
+    (`"peaks"`, `"peeks"`),
+  )
+  damaged = json.encode(Household.new()).replace(good, bad)
+  Fs.files["home.json"] = copy damaged.bytes
+  expect load("home.json") fails json.Error { .. }
+  expect save("home.json", Household.new(), with_fuse(9)) fails json.Error { .. }
+  expect Fs.files["home.json"] == damaged
+}
