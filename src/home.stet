@@ -71,6 +71,15 @@ pub fn Home.power_of(self, appliance: Appliance, usage: Usage) -> Power {
   }
 }
 
+// Returns the usage with that appliance at full power, or off.
+pub fn Home.switched(self, appliance: Appliance, usage: Usage, is_on: Bool) -> Usage {
+  match appliance {
+    :car => Usage { ..usage, car: if is_on { @car.charger.highest } else { 0 } }
+    :heater => Usage { ..usage, heater: is_on }
+    :dishwasher => Usage { ..usage, dishwasher: is_on }
+  }
+}
+
 // Returns all that goes through the main fuse in an hour.
 pub fn Home.load(self, usage: Usage) -> units.Load {
   usage.other + usage.car + @power_of(:heater, usage) + @power_of(:dishwasher, usage)
