@@ -1,8 +1,10 @@
 // The state of the interface, and what the user can do to it. It knows nothing of keys or screens.
 import ./calendar { Evening }
-import ./home { Appliance }
+import ./entry { Mistake }
+import ./home { Appliance, Usage }
 import ./household { Household }
-import ./night { Night }
+import ./night { Hour, Night }
+import ./units
 
 pub type Row = price | other | appliance(Appliance)
 
@@ -21,6 +23,8 @@ pub type App {
   pub readonly household: Household,
   pub readonly evening: Evening,
   pub readonly cursor: Cursor,
+  pub draft: Text? = none,  // What's being typed, until Enter or Esc.
+  pub message: Text = "",
 }
 
 pub fn App.new(take household: Household, evening: Evening) -> App {
@@ -33,6 +37,8 @@ pub fn App.night(self) -> Night { @household.night(@evening) }
 
 pub fn App.row(self) -> Row { rows[@cursor.row] }
 
+pub fn App.hour(self) -> Hour { @night().hours[@cursor.hour] }
+
 // Moves the cursor, which stops at the grid's edges.
 pub fn App.move(edit self, hours: Int = 0, down: Int = 0) {
   @cursor = Cursor {
@@ -44,4 +50,88 @@ pub fn App.move(edit self, hours: Int = 0, down: Int = 0) {
 pub fn App.change_night(edit self, days: Int) {
   @evening = Evening.of(@evening.plus_days(days) else return) else return
   @move()  // The new night may be an hour shorter.
+}
+
+// Turns the selected appliance on or off. In a row of numbers, repeats the one from the hour
+// before.
+pub fn App.toggle(edit self) {
+  night = @night()
+  before = night.hours.get(@cursor.hour - 1)
+  match @row() {
+    :price => if before?.price is some(price) { @fill_prices([price]) }
+    :other => if before is some(hour) {
+      @set_usage(Usage { ..@hour().usage, other: hour.usage.other })
+      @move(hours: 1)
+    }
+    :appliance(appliance) =>
+      @switch(appliance, is_on: night.home.power_of(appliance, @hour().usage) == 0)
+  }
+}
+
+pub fn App.erase(edit self) {
+  match @row() {
+    :price => _ = @household.prices.swap_remove(@hour().start)
+    :other => @set_usage(Usage { ..@hour().usage, other: 0 })
+    :appliance(appliance) => @switch(appliance, is_on: false)
+  }
+}
+
+fn App.switch(edit self, appliance: Appliance, is_on: Bool) {
+  @set_usage(@household.home.switched(appliance, @hour().usage, is_on))
+}
+
+fn App.set_usage(edit self, usage: Usage) {
+  var schedule = @night().schedule()
+  schedule[@cursor.hour] = usage
+  @household.set_schedule(@evening, schedule)
+}
+
+// Enters the draft. One with a mistake changes nothing, and stays to be corrected.
+pub fn App.submit(edit self) {
+  typed = @draft else return
+  @enter_cells(entry.words(typed)) catch mistake {
+    @message = mistake.message
+    return
+  }
+
+  @draft = none
+}
+
+// Fills one cell for each word, from the cursor on.
+fn App.enter_cells(edit self, words: [Text]) {
+  if @row() is :price { return @fill_prices(words.map(word => entry.price(word))) }
+
+  var schedule = @night().schedule()
+  room = schedule.size - @cursor.hour
+  if words.size > room {
+    fail Mistake {
+      message: "The grid only has room for {room.with_noun("number", "numbers")} from here.",
+    }
+  }
+
+  for offset, word in words {
+    edit usage = schedule[@cursor.hour + offset]
+    match @row() {
+      :other => usage.other = entry.power(word)
+      :appliance(:car) => usage.car = entry.charging_power(word, @household.home.car.charger)
+      else => fail Mistake {
+        message: "This appliance is only on or off. Press Esc, and then Space.",
+      }
+    }
+  }
+
+  @household.set_schedule(@evening, schedule)
+  @move(hours: words.size)
+}
+
+// Prices are published from midnight to midnight, so a list may run on into the next night.
+fn App.fill_prices(edit self, prices: [units.Price]) {
+  start = @hour().start
+  for offset, price in prices { @household.prices[start + 1h * offset] = price }
+  if prices.size > 1 {
+    end = start + 1h * prices.size
+    @message = "Entered {prices.size} prices, from {calendar.day_and_time(start)} to {calendar.day_and_time(end)}."
+  }
+
+  @move(hours: prices.size)
 }

@@ -6,7 +6,8 @@ import ./bill
 import ./calendar
 import ./findings
 import ./grid
-import ./night { Night }
+import ./home { Appliance }
+import ./night { Hour, Night }
 import ./palette
 import ./units { in_kroner }
 
@@ -22,7 +23,44 @@ pub fn show(edit app: App) {
   }
 
   show_bill(night)
+  if app.draft is none { handle_keys(edit app, night) }
+}
 
+// Says what the selected cell is, or what a change to it would cost.
+pub fn hint(app: App) -> Text {
+  hour = app.hour()
+  when = calendar.day_and_time(hour.start)
+  match app.row() {
+    :price => match hour.price {
+      some(price) => "Price at {when}: {price} øre/kWh."
+      none => "Price at {when}: type it in øre/kWh, or several with spaces between."
+    }
+    :other => "The rest of the home at {when}: {hour.usage.other} kW."
+    :appliance(appliance) =>
+      "{appliance.title} at {when}: {appliance_hint(app.night(), hour, appliance)}."
+  }
+}
+
+fn appliance_hint(night: Night, hour: Hour, appliance: Appliance) -> Text {
+  power = night.home.power_of(appliance, hour.usage)
+  if power > 0 { return priced(power, hour) }
+
+  usage = night.home.switched(appliance, hour.usage, is_on: true)
+  rise = bill.fee_rise_if(night, hour, usage)
+  offer = "would take {priced(night.home.power_of(appliance, usage), hour)}"
+  if night.home.load(usage) > night.home.fuse { return "{offer}, and overload the fuse" }
+  if rise > 0 { "{offer}, plus {rise} kr in fee" } else { offer }
+}
+
+fn priced(energy: units.Power, hour: Hour) -> Text {
+  price = hour.price else return "{energy} kWh"
+  "{energy} kWh for {in_kroner(units.cost_of(energy, price))} kr"
+}
+
+fn handle_keys(edit app: App, night: Night) {
+  action = if app.row() is :appliance(_) { "on/off" } else { "repeat" }
+  if ui.is_pressed(:char(' '), help: action) { app.toggle() }
+  if ui.is_pressed(:delete) or ui.is_pressed(:backspace) { app.erase() }
   if ui.is_pressed(:left) { app.move(hours: -1) }
   if ui.is_pressed(:right) { app.move(hours: 1) }
   if ui.is_pressed(:up) { app.move(down: -1) }

@@ -5,6 +5,9 @@ import ./example
 const up = "\x1b[A"
 const down = "\x1b[B"
 const right = "\x1b[C"
+const left = "\x1b[D"
+const delete = "\x1b[3~"
+const escape = "\x1b"
 const home_key = "\x1b[H"
 const end_key = "\x1b[F"
 
@@ -58,4 +61,45 @@ test "a screen of any size can be drawn" (columns: u8, rows: u8) {
   var sitting = Sitting()
   sitting.session.resize((Int(columns), Int(rows)))
   _ = sitting.press(end_key)
+}
+
+test "typed numbers fill the hours from the cursor on, and Space repeats the last" {
+  expect cells(screen_after("50\r60,4 -7\r "), "øre/kWh").starts_with("50 60 -7 -7 121")
+  expect cells(screen_after(down + "0,5\r  "), "Other use").starts_with("0.5 0.5 0.5 2.4")
+  expect cells(screen_after(down + down + "2 0 1.4\r"), "Car").starts_with("2.0 · 1.4")
+}
+
+test "a day's pasted prices run on into the next night" {
+  var sitting = Sitting()
+  column = List.filled_by(24, hour => "{hour},25").join("\r")
+  screen = sitting.press(right.repeat(7) + "\x1b[200~{column}\x1b[201~\r")
+  expect screen.contains("Entered 24 prices, from Thu 00:00 to Fri 00:00.")
+  expect cells(sitting.press("]" + home_key), "øre/kWh")
+    == "12 13 14 15 16 17 18 19 20 21 22 23 ? ?"
+}
+
+test "a mistake changes nothing, and can be corrected or dropped" {
+  var sitting = Sitting()
+  expect sitting.press("50 6q\r").contains(`"6q" isn't a price`)
+  expect sitting.app.household == example.family() and not sitting.session.has_quit()
+  expect cells(sitting.press("\x7f\r"), "øre/kWh").starts_with("50 6 161")
+
+  before = sitting.app.household
+  expect sitting.press(down + down + "3 11\r").contains("within the charger's 1.4 to 7.4 kW")
+  _ = sitting.press(escape)
+  expect sitting.press(end_key + "3 3\r").contains("only has room for 1 number")
+  expect sitting.app.household == before
+}
+
+test "Space switches an appliance, and Delete clears a cell" {
+  expect cells(screen_after(down + down + " "), "Car").starts_with("7.4")
+  expect cells(screen_after(down + down + "  "), "Car").starts_with("·")
+  expect cells(screen_after(down.repeat(3) + " " + delete), "Hot water").starts_with("·")
+  expect screen_after(delete).contains("with no price yet: 17:00–18:00.")
+}
+
+test "a cheap hour says what it would do to the fee before it's used" {
+  screen = screen_after(down + down + right.repeat(9) + "0 0 0\r" + left + left)
+  expect screen.contains("Car at Thu 03:00: would take 7.4 kWh for 4.66 kr, plus 140.00 kr in fee.")
+  expect screen.contains("The car is 22.0 kWh short at 07:00")
 }

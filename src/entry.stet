@@ -1,0 +1,35 @@
+// Turns what the user types into numbers, and says what's wrong with it.
+import ./home { Charger }
+import ./units { Kw, Ore, Power, Price, read_number }
+
+pub data Mistake { message: Text }
+
+fn expected(what: Str, typed: Str) -> Mistake { Mistake { message: "\"{typed}\" isn't {what}." } }
+
+// Splits a list of numbers. A comma can't separate them, since it's the Norwegian decimal mark.
+pub fn words(typed: Str) -> List<Text> {
+  found = typed.replace(";", " ").words().map(word => Text(word))
+  if found.is_empty() { fail Mistake { message: "Type a number, or press Esc." } }
+  found
+}
+
+pub fn price(typed: Str) -> Price {
+  if read_number<Ore>(typed) is some(number) and Price.of(number) is some(valid) { return valid }
+  fail expected("a price from -999 to 9999 øre, with two decimals at most", typed)
+}
+
+pub fn power(typed: Str) -> Power {
+  if read_number<Kw>(typed) is some(number) and Power.of(number) is some(valid) { return valid }
+  fail expected("from 0 to 99.9 kW, with one decimal at most", typed)
+}
+
+pub fn charging_power(typed: Str, charger: Charger) -> Power {
+  wanted = power(typed)
+  if charger.can_give(wanted) { return wanted }
+  fail expected("0, or within the charger's {charger.lowest} to {charger.highest} kW", typed)
+}
+
+expect words(" 1,5;2\t3\r\n") == ["1,5", "2", "3"]
+expect price("-0,35") == -0.35
+expect price(each("10000", "1.234", "kr", "99999999999999999999999")) fails Mistake { .. }
+expect power(each("-0.1", "100", "1.25")) fails Mistake { .. }
