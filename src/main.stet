@@ -1,26 +1,97 @@
-// underpeak
+// underpeak [FILE] [--night DATE] [--example]
 //
-// Shows a screen on the terminal until the user quits.
+// Shows the grid until the user quits, and saves their entries as they change.
 import cli
 import io
 import screen_io { ScreenIo }
 import terminal
 import extra/term_ui as ui
 import ./app { App }
+import ./calendar { Evening }
 import ./example
+import ./household { Household }
+import ./palette
+import ./storage { ChangedElsewhere }
 import ./view
 
 // Weighs cheap hours against the monthly peak fee, and plans the car's charging.
-data Options is cli.Cli {}
+data Options {
+  file: cli.File?,  // where your entries are kept (default: underpeak.json)
+  night: Evening?,  // open the night that begins on DATE, such as 2027-01-31
+  example: Bool,    // try a made-up family, and save nothing
+} where not (example and file is not none), "--example doesn't use a FILE"
+
+Options is cli.Cli { file as "FILE", night as "--night DATE" }
 
 // How long the program has to finish after a signal such as SIGTERM.
 const time_to_stop = 5s
+const save_interval = 250ms
+
+type Failure { message: LogLine }
+
+type State {
+  app: App,
+  saved: Household?,  // What the file holds. This is none for the example, which has no file.
+  save_error: Text? = none,
+  was_reloaded: Bool = false,
+}
+
+fn open(options: Options, path: Path) -> State {
+  if options.example {
+    return State { app: App.new(example.family(), options.night else example.evening), saved: none }
+  }
+
+  found = storage.load(path) catch e { fail Failure { message: "can't read your entries: {e}" } }
+  household = found else Household.new()
+  evening = options.night
+    else calendar.coming_night(Clock.now(), household.home.car.stay.departure)
+    else fail Failure { message: "the computer's clock is wrong, so choose a date with --night" }
+  State { app: App.new(household, evening), saved: household }
+}
+
+fn State.has_changes(self) -> Bool { @saved is some(saved) and saved != @app.household }
+
+fn State.save(edit self, path: Path) {
+  if @saved is some(before) and @has_changes() {
+    storage.save(path, before, @app.household)
+    @saved = @app.household
+  }
+}
+
+// A save that fails is tried again, and the screen says so until one works.
+fn State.autosave(edit self, path: Path) {
+  if not @has_changes() {
+    @save_error = none
+  } else if ui.every("save", save_interval) {
+    @save(path) catch e {
+      match e {
+        ChangedElsewhere(other) => @reload(other.found)
+        else => @save_error = "Not saved: {e}"
+      }
+    }
+  }
+
+  if @save_error is some(error) { ui.text(error, style: palette.for_level(:danger)) }
+  if @was_reloaded {
+    ui.dialog("reloaded", "The file was changed elsewhere", () => {
+      ui.text("It has been read again, without your latest change. Please enter that once more.")
+      if ui.is_pressed(:escape, help: "go on") { @was_reloaded = false }
+      ui.key_help()
+    })
+  }
+}
+
+fn State.reload(edit self, found: Household) {
+  self = State { app: App.new(found, @app.evening), saved: found, was_reloaded: true }
+}
 
 // Takes over the terminal, runs the view until it ends, and then puts the terminal back.
-fn run_on_screen(edit app: App) -> ui.Ending {
+fn run_on_screen(edit state: State, path: Path) -> ui.Ending {
+  options = ui.Options { uses_mouse: false, uses_alt: false }
   (ending, received) = terminal.full_screen(time_to_stop, screen => with ScreenIo = screen.io() {
-    ui.run(edit app, (edit draft, edit provider) => with ui.View = edit provider {
-      view.show(edit draft)
+    ui.run(edit state, options, (edit draft, edit provider) => with ui.View = edit provider {
+      view.show(edit draft.app)
+      draft.autosave(path)
     })
   })
 
@@ -29,16 +100,25 @@ fn run_on_screen(edit app: App) -> ui.Ending {
   ending
 }
 
-fn main() -> u8 {
-  _ = cli.read<Options>("underpeak") catch e { return cli.report(e) }
-  var app = App.new(example.family(), example.evening)
-  ending = run_on_screen(edit app) catch e {
-    return io.report(1, "underpeak: can't use the terminal: {e}")
+fn run(options: Options) -> u8 {
+  path: Path = options.file?.path() else "underpeak.json"
+  var state = open(options, path), terminal_failure: Failure? = none
+  ending: ui.Ending? = run_on_screen(edit state, path) catch e {
+    terminal_failure = Failure { message: "can't use the terminal: {e}" }
+    none
   }
 
-  // Save the user's work however it ended, but act on what they chose only after a quit.
-  match ending {
-    :quit => 0
-    :interrupted => 130  // as a shell reports Ctrl-C
+  // The last changes are saved however the screen ended.
+  state.save(path) catch e {
+    Console.print(storage.file_text(state.app.household))
+    fail Failure { message: "can't save your entries, so they're printed above: {e}" }
   }
+
+  if terminal_failure is some(failure) { fail failure }
+  if ending == :quit { 0 } else { 130 }  // 130 is how a shell reports Ctrl-C.
+}
+
+fn main() -> u8 {
+  options = cli.read<Options>("underpeak") catch e { return cli.report(e) }
+  run(options) catch failure { io.report(1, "underpeak: {failure.message}") }
 }

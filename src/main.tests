@@ -1,37 +1,113 @@
-// These tests run the real main on a fake terminal. Time is simulated, so waiting takes no time.
-import sockets { FakeSignals }
-import system { FakeEnv, FakeLog, FakeStdin, FakeStdout }
-import unix { FakeTerminal }
+// These tests run the real main on a simulated machine, where waiting takes no time.
+import json
+import tasks
+import extra/tui
+import server/scenarios {
+  CommandResult, HostProcess, becomes_true, main_host, read_file, run_command, start_command,
+  write_file,
+}
+import ./units { Price }
 
-with Env = FakeEnv.new(),
-  Log = FakeLog.new(),
-  Signals = FakeSignals.new(),
-  Stdin = FakeStdin { input: [], stays_open: true },
-  Stdout, Console = FakeStdout.new(),
-  Terminal = FakeTerminal.new()
+fn on_machine(scene: fn()) { scenarios.run(main, autostart: false, scene) }
 
-test "q quits, and the terminal is put back" {
-  // If the q were lost, the program would rightly keep running.
-  run_as_written()
-  Stdin.after(2s, "q")
-  expect main() == 0 and Terminal.mode is :normal
-  expect Stdout.out.contains("Dishwasher")
+fn screen(program: HostProcess) -> Text {
+  var pane = tui.Pane.new(80, 24, 0)
+  _ = pane.push(program.terminal_output().bytes)
+  pane.frame(0).text()
 }
 
-test "Ctrl-C isn't a success" {
-  run_as_written()
-  Stdin.after(1s, "\x03")
-  expect main() == 130
+// Types the keys, and waits for the screen to show the text.
+fn press(program: HostProcess, keys: Str, expected: Str) {
+  program.type_text(keys)
+  expect becomes_true(1s, () => screen(program).contains(expected))
 }
 
-test "the terminal is put back after SIGTERM" {
-  run_as_written()  // If the signal were lost, the program would rightly keep running.
-  Signals.after(1s, :term)
-  _ = main()
-  expect Terminal.mode is :normal and Signals.exit_signal == :term
+fn start(arguments: Str = "--night 2027-01-08") -> HostProcess {
+  program = start_command(arguments, has_terminal: true)
+  press(program, "", "Dishwasher")
+  program
 }
 
-test "it says so if there's no terminal" {
-  Terminal.attached = false
-  expect main() == 1 and Log.lines.any(line => line.contains("can't use the terminal"))
+fn saved_prices() -> List<Price> {
+  json.decode_saved<Household>(read_file("underpeak.json") else return []).prices.values()
+}
+
+test "entries are there in the next run, however the program ended" with scenarios {
+  way = each("q", "Ctrl-C", "SIGTERM", "SIGKILL")
+  on_machine(() => {
+    program = start()
+    press(program, "777\r", "Price at Fri 18:00")
+    match way {
+      "q" => program.type_text("q")
+      "Ctrl-C" => program.type_text("\x03")
+      "SIGTERM" => program.signal(:term)
+      else => {
+        _ = tasks.sleep(1s)
+        program.signal(:kill)
+      }
+    }
+
+    expect program.wait_for_exit(10s) == match way {
+      "q" => 0
+      "Ctrl-C" => 130
+      "SIGTERM" => 143
+      else => 137
+    }
+
+    press(start(), "", "777")
+  })
+}
+
+test "the example saves nothing" with scenarios {
+  on_machine(() => {
+    program = start("--example")
+    program.type_text("777\rq")
+    expect program.wait_for_exit(10s) == 0 and read_file("underpeak.json") is none
+  })
+}
+
+test "a second copy doesn't overwrite the first one's entries, and says so" with scenarios {
+  on_machine(() => {
+    (first, second) = (start(), start())
+    first.type_text("111\r")
+    _ = tasks.sleep(1s)
+    press(second, "222\r", "changed elsewhere")
+    expect saved_prices() == [111]
+
+    press(second, "\x1b\x1b[C222\rq", "")
+    expect second.wait_for_exit(10s) == 0 and saved_prices() == [111, 222]
+  })
+}
+
+test "a save that fails is shown and tried again, and at the end the entries are printed"
+    with scenarios {
+  on_machine(() => {
+    program = start()
+    main_host().edit_disk(disk => disk.free_bytes = 0)
+    press(program, "111\r", "Not saved")
+    main_host().edit_disk(disk => disk.free_bytes = 1 << 20)
+    _ = tasks.sleep(1s)
+    expect saved_prices() == [111] and not screen(program).contains("Not saved")
+
+    main_host().edit_disk(disk => disk.free_bytes = 0)
+    program.type_text("222,5\rq")
+    expect program.wait_for_exit(10s) == 1
+    output = program.terminal_output()
+    printed = output[output.find_or_end('{')..(output.find_last('}') else 0) + 1]
+    expect json.decode_saved<Household>(printed).prices.values() == [111, 222.5]
+  })
+}
+
+test "it says why it can't start" with scenarios {
+  on_machine(() => {
+    write_file("list.txt", "milk")
+    damaged = run_command("list.txt")
+    expect damaged.exit_code == 1 and damaged.stderr.contains("can't read your entries")
+    expect read_file("list.txt") == "milk"
+
+    piped = run_command("")
+    expect piped.exit_code == 1 and piped.stderr.contains("can't use the terminal")
+    expect run_command("--night 9999-12-31").exit_code == 2
+    expect run_command("--example list.txt").exit_code == 2
+  })
 }

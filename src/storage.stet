@@ -6,9 +6,15 @@ import ./household { Household }
 // Something else has saved this household since the file was read.
 pub data ChangedElsewhere { found: Household }
 
-// A missing file is a new household.
-pub fn load(path: Path) -> Household {
-  contents = io.read(path) catch io.Error { reason: :missing, .. } { return Household.new() }
+pub ChangedElsewhere is Shown {
+  fn text(self) -> LogLine { "the file was changed elsewhere" }
+}
+
+pub fn file_text(household: Household) -> Text { json.pretty(json.encode(household)) }
+
+// Returns none if the file is missing.
+pub fn load(path: Path) -> Household? {
+  contents = io.read(path) catch io.Error { reason: :missing, .. } { return none }
   json.decode_saved<Household>(contents)
 }
 
@@ -22,6 +28,6 @@ pub fn save(path: Path, before: Household, after: Household) {
       if found != before and found != after { fail ChangedElsewhere { found } }
     }
 
-    "{json.pretty(json.encode(after))}\n".into_bytes()
+    "{file_text(after)}\n".into_bytes()
   })
 }

@@ -12,7 +12,9 @@ fn with_fuse(fuse: home.Rating) -> Household {
 }
 
 test "what's saved is read back" {
-  var household = load("home.json")
+  expect load("home.json") is none
+
+  var household = Household.new()
   household.peaks[evening("2027-01-03")] = 4.87
   household.prices[moment("2027-10-31T01:00:00Z")] = -1.05
   household.set_schedule(
@@ -33,7 +35,7 @@ test "of two copies that save at once, one wins and the other is told" {
     fuse
   })
 
-  expect winners.all(fuse => fuse == load("home.json").home.fuse)
+  expect winners.all(fuse => load("home.json")?.home.fuse == fuse)
 }
 
 test "a file that breaks a rule is neither read nor overwritten" {

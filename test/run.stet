@@ -25,13 +25,12 @@ fn main() {
     input_permit: exec.any_input(),
   }
 
-  // To pass arguments, write "{program} ARG" in place of `program`.
   :started(child) = exec.start(program, options) else panic("it didn't start")
   terminal = Exec.stream(child, :input) else panic("it has no terminal")
   var screen = tui.Pane.new(80, 24, 0)
-  wait_for(terminal, edit screen, "Wed 14 Jan")
-  terminal.add("]".bytes)
-  wait_for(terminal, edit screen, "Fri 16 Jan")
+  wait_for(terminal, edit screen, "no price yet: all hours")
+  terminal.add("777\r".bytes)
+  wait_for(terminal, edit screen, "7.77 for energy")
   terminal.add("q".bytes)
 
   // Read to the end, since it can't end while the terminal's buffer is full.
