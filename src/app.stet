@@ -4,6 +4,8 @@ import ./entry { Mistake }
 import ./home { Appliance, Usage }
 import ./household { Household }
 import ./night { Hour, Night }
+import ./plan_rules { Window, open_hours }
+import ./planner
 import ./units
 
 pub type Row = price | other | appliance(Appliance)
@@ -19,10 +21,14 @@ pub const rows: [Row; 5] = [
 // The selected cell of the grid, by its positions in `rows` and in the night's hours.
 pub data Cursor { row: Size = 0, hour: Size = 0 }
 
+// A plan that's on the screen, but hasn't been accepted.
+pub data Proposal { plan: List<Usage>, window: Window }
+
 pub type App {
   pub readonly household: Household,
   pub readonly evening: Evening,
   pub readonly cursor: Cursor,
+  pub readonly proposal: Proposal? = none,
   pub draft: Text? = none,  // What's being typed, until Enter or Esc.
   pub message: Text = "",
 }
@@ -34,6 +40,10 @@ pub fn App.new(take household: Household, evening: Evening) -> App {
 }
 
 pub fn App.night(self) -> Night { @household.night(@evening) }
+
+pub fn App.shown_night(self) -> Night {
+  if @proposal is some(proposal) { @night().with_schedule(proposal.plan) } else { @night() }
+}
 
 pub fn App.row(self) -> Row { rows[@cursor.row] }
 
@@ -135,3 +145,28 @@ fn App.fill_prices(edit self, prices: [units.Price]) {
 
   @move(hours: prices.size)
 }
+
+pub fn App.propose(edit self, now: Moment) {
+  night = @night()
+  @proposal = none
+  plan = planner.propose(night, now) catch refusal {
+    @message = "No plan: {refusal.reason()}."
+    return
+  }
+
+  @proposal = Proposal { plan, window: open_hours(night, now) }
+}
+
+// A plan that was left on the screen may count on an hour that has since begun.
+pub fn App.accept(edit self, now: Moment) {
+  proposal = @proposal.take() else return
+  if proposal.window == open_hours(@night(), now) {
+    @household.set_schedule(@evening, proposal.plan)
+    @message = "The plan is in the grid. Press q to print its timer settings."
+  } else {
+    @message = "Another hour has begun, so here's a new plan."
+    @propose(now)
+  }
+}
+
+pub fn App.discard(edit self) { @proposal = none }

@@ -1,7 +1,7 @@
 // The main page: the grid, the bill and the warnings.
 import extra/term_ui as ui
 import extra/tui { Run }
-import ./app { App }
+import ./app { App, Proposal }
 import ./bill
 import ./calendar
 import ./findings
@@ -12,7 +12,7 @@ import ./palette
 import ./units { in_kroner }
 
 pub fn show(edit app: App) {
-  night = app.night()
+  night = app.shown_night()
   ui.canvas(
     height: :fixed(grid.height),
     (edit frame) => grid.draw_cells(edit frame, night, app.cursor),
@@ -23,11 +23,14 @@ pub fn show(edit app: App) {
   }
 
   show_bill(night)
-  if app.draft is none { handle_keys(edit app, night) }
+  if app.draft is none { handle_arrows(edit app, night) }
+  if app.draft is none and app.proposal is none { handle_changes(edit app) }
 }
 
 // Says what the selected cell is, or what a change to it would cost.
 pub fn hint(app: App) -> Text {
+  if app.proposal is some(proposal) { return proposal_hint(app.night(), proposal) }
+
   hour = app.hour()
   when = calendar.day_and_time(hour.start)
   match app.row() {
@@ -39,6 +42,17 @@ pub fn hint(app: App) -> Text {
     :appliance(appliance) =>
       "{appliance.title} at {when}: {appliance_hint(app.night(), hour, appliance)}."
   }
+}
+
+fn proposal_hint(entered: Night, proposal: Proposal) -> Text {
+  if proposal.window.start == proposal.window.end {
+    return "No whole hour is left before the car leaves."
+  }
+
+  saving =
+    in_kroner(bill.night_cost(entered) - bill.night_cost(entered.with_schedule(proposal.plan)))
+  comparison = if saving >= 0 { "{saving} kr less" } else { "{-saving} kr more" }
+  "Proposed plan from {entered.hours[proposal.window.start].name()}: {comparison} than the hours you entered."
 }
 
 fn appliance_hint(night: Night, hour: Hour, appliance: Appliance) -> Text {
@@ -57,10 +71,13 @@ fn priced(energy: units.Power, hour: Hour) -> Text {
   "{energy} kWh for {in_kroner(units.cost_of(energy, price))} kr"
 }
 
-fn handle_keys(edit app: App, night: Night) {
+fn handle_changes(edit app: App) {
   action = if app.row() is :appliance(_) { "on/off" } else { "repeat" }
   if ui.is_pressed(:char(' '), help: action) { app.toggle() }
   if ui.is_pressed(:delete) or ui.is_pressed(:backspace) { app.erase() }
+}
+
+fn handle_arrows(edit app: App, night: Night) {
   if ui.is_pressed(:left) { app.move(hours: -1) }
   if ui.is_pressed(:right) { app.move(hours: 1) }
   if ui.is_pressed(:up) { app.move(down: -1) }

@@ -1,6 +1,7 @@
-// underpeak [FILE] [--night DATE] [--example]
+// underpeak [FILE] [--night DATE] [--timers] [--example]
 //
-// Shows the grid until the user quits, and saves their entries as they change.
+// Shows the grid until the user quits, and saves their entries as they change. Then prints the
+// timer settings.
 import cli
 import io
 import screen_io { ScreenIo }
@@ -12,12 +13,14 @@ import ./example
 import ./household { Household }
 import ./palette
 import ./storage { ChangedElsewhere }
+import ./timers
 import ./view
 
 // Weighs cheap hours against the monthly peak fee, and plans the car's charging.
 data Options {
   file: cli.File?,  // where your entries are kept (default: underpeak.json)
   night: Evening?,  // open the night that begins on DATE, such as 2027-01-31
+  timers: Bool,     // just print the night's timer settings
   example: Bool,    // try a made-up family, and save nothing
 } where not (example and file is not none), "--example doesn't use a FILE"
 
@@ -42,6 +45,10 @@ fn open(options: Options, path: Path) -> State {
   }
 
   found = storage.load(path) catch e { fail Failure { message: "can't read your entries: {e}" } }
+  if options.timers and found is none {
+    fail Failure { message: "there are no entries in {path.display()}" }
+  }
+
   household = found else Household.new()
   evening = options.night
     else calendar.coming_night(Clock.now(), household.home.car.stay.departure)
@@ -55,6 +62,13 @@ fn State.save(edit self, path: Path) {
   if @saved is some(before) and @has_changes() {
     storage.save(path, before, @app.household)
     @saved = @app.household
+  }
+}
+
+fn State.save_or_print(edit self, path: Path) {
+  @save(path) catch e {
+    Console.print(storage.file_text(@app.household))
+    fail Failure { message: "can't save your entries, so they're printed above: {e}" }
   }
 }
 
@@ -90,7 +104,7 @@ fn run_on_screen(edit state: State, path: Path) -> ui.Ending {
   options = ui.Options { uses_mouse: false, uses_alt: false }
   (ending, received) = terminal.full_screen(time_to_stop, screen => with ScreenIo = screen.io() {
     ui.run(edit state, options, (edit draft, edit provider) => with ui.View = edit provider {
-      view.show(edit draft.app)
+      view.show(edit draft.app, Clock.now())
       draft.autosave(path)
     })
   })
@@ -102,20 +116,24 @@ fn run_on_screen(edit state: State, path: Path) -> ui.Ending {
 
 fn run(options: Options) -> u8 {
   path: Path = options.file?.path() else "underpeak.json"
-  var state = open(options, path), terminal_failure: Failure? = none
-  ending: ui.Ending? = run_on_screen(edit state, path) catch e {
-    terminal_failure = Failure { message: "can't use the terminal: {e}" }
-    none
+  var state = open(options, path)
+  if not options.timers and interact(edit state, path) is :interrupted {
+    return 130  // This is how a shell reports Ctrl-C.
   }
 
-  // The last changes are saved however the screen ended.
-  state.save(path) catch e {
-    Console.print(storage.file_text(state.app.household))
-    fail Failure { message: "can't save your entries, so they're printed above: {e}" }
+  Console.print(timers.sheet(state.app.night()))
+  0
+}
+
+// Runs the screen, and saves the last changes however that ends.
+fn interact(edit state: State, path: Path) -> ui.Ending {
+  ending = run_on_screen(edit state, path) catch e {
+    state.save_or_print(path)
+    fail Failure { message: "can't use the terminal: {e}" }
   }
 
-  if terminal_failure is some(failure) { fail failure }
-  if ending == :quit { 0 } else { 130 }  // 130 is how a shell reports Ctrl-C.
+  state.save_or_print(path)
+  ending
 }
 
 fn main() -> u8 {

@@ -107,7 +107,23 @@ test "it says why it can't start" with scenarios {
 
     piped = run_command("")
     expect piped.exit_code == 1 and piped.stderr.contains("can't use the terminal")
+    expect run_command("--timers typo.json")
+      == CommandResult { exit_code: 1, stderr: "underpeak: there are no entries in typo.json\n" }
     expect run_command("--night 9999-12-31").exit_code == 2
     expect run_command("--example list.txt").exit_code == 2
+  })
+}
+
+test "an accepted plan's timers are printed at the end, and again on request" with scenarios {
+  on_machine(() => {
+    program = start()
+    press(program, "90 90 90 90 90 90 90 10 20 30 40 50 60 70\rp", "Proposed plan")
+    program.type_text("\rq")
+    expect program.wait_for_exit(10s) == 0
+
+    sheet = run_command("--timers --night 2027-01-08").stdout
+    expect sheet.contains("Car           Sat 00:00  on at 7.4 kW\n")
+    expect sheet.contains("The car has its 20.0 kWh by 07:00.")
+    expect program.terminal_output().replace("\r", "").ends_with(sheet)
   })
 }

@@ -15,6 +15,14 @@ pub type Refusal =
   | over_fuse(Hour)  // What a plan can't move is already too much.
   | no_room          // The appliances that it can move don't fit, even without the car.
 
+pub fn Refusal.reason(self) -> Text {
+  match self {
+    :no_price(hour) => "the car is plugged in at {hour.name()}, which has no price yet"
+    :over_fuse(hour) => "the fuse is overloaded at {hour.name()} by what a plan can't move"
+    :no_room => "the fuse has no room for the other appliances' hours, even without the car"
+  }
+}
+
 // Plans are compared by these in turn, and lower is better.
 data Score { shortfall: Kw, cost: Cost, switches_changed: Int, higher_peak: Load, lower_peak: Load }
 Score is Ordered

@@ -5,7 +5,7 @@ import ./calendar
 import ./grid_page
 import ./palette
 
-pub fn show(edit app: App) {
+pub fn show(edit app: App, now: Moment) {
   // A message stays until the next key.
   ui.intercept_keys(_ => {
     app.message.clear()
@@ -20,10 +20,18 @@ pub fn show(edit app: App) {
     ui.text(app.message, style: palette.for_level(:caution))
   }
 
-  if app.draft is none { handle_keys(edit app) } else { show_draft(edit app) }
+  if app.draft is not none { return show_draft(edit app) }
+  if app.proposal is none { handle_keys(edit app, now) } else { handle_proposal(edit app, now) }
+  ui.key_help()
 }
 
-fn handle_keys(edit app: App) {
+// There's no q here, since it wouldn't be clear whose timers it printed.
+fn handle_proposal(edit app: App, now: Moment) {
+  if ui.is_pressed(:enter, help: "use this plan") { app.accept(now) }
+  if ui.is_pressed(:escape, help: "keep my hours") { app.discard() }
+}
+
+fn handle_keys(edit app: App, now: Moment) {
   ui.on_event(event => {
     match event {
       :key(:char(char), :plain) if char is '0'..='9' | '-' => app.draft = "{char}"
@@ -36,8 +44,8 @@ fn handle_keys(edit app: App) {
 
   if ui.is_pressed(:char('[')) { app.change_night(-1) }
   if ui.is_pressed(:char(']')) { app.change_night(1) }
-  if ui.is_pressed(:char('q'), help: "quit") { ui.quit() }
-  ui.key_help()
+  if ui.is_pressed(:char('p'), help: "plan") { app.propose(now) }
+  if ui.is_pressed(:char('q'), help: "print and quit") { ui.quit() }
 }
 
 fn show_draft(edit app: App) {

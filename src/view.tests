@@ -1,6 +1,7 @@
 // A Session runs the view with no terminal.
 import extra/tui
 import ./example
+import ./helpers { moment }
 
 const up = "\x1b[A"
 const down = "\x1b[B"
@@ -12,14 +13,14 @@ const home_key = "\x1b[H"
 const end_key = "\x1b[F"
 
 // The example family's program, on a screen of 80 by 24.
-type Sitting { app: App, session: ui.Session }
+type Sitting { app: App, session: ui.Session, now: Moment = Moment.epoch() }
 
 fn Sitting.new() -> Sitting {
   Sitting { app: App.new(example.family(), example.evening), session: ui.Session.new((80, 24)) }
 }
 
 fn Sitting.frame(edit self) -> tui.Frame {
-  @session.render((edit provider) => with ui.View = edit provider { show(edit @app) })
+  @session.render((edit provider) => with ui.View = edit provider { show(edit @app, @now) })
 }
 
 // Returns the text on the screen after these keys are typed.
@@ -102,4 +103,31 @@ test "a cheap hour says what it would do to the fee before it's used" {
   screen = screen_after(down + down + right.repeat(9) + "0 0 0\r" + left + left)
   expect screen.contains("Car at Thu 03:00: would take 7.4 kWh for 4.66 kr, plus 140.00 kr in fee.")
   expect screen.contains("The car is 22.0 kWh short at 07:00")
+}
+
+test "a plan is only shown until it's accepted" {
+  var sitting = Sitting()
+  screen = sitting.press("p " + delete + "5]")
+  expect screen.contains("These hours don't raise the monthly fee.")
+  expect screen.contains("kr less than the hours you entered.")
+  expect cells(sitting.press(escape), "Car").contains("7.4 7.4 7.4")
+  expect sitting.app.household == example.family()
+
+  expect cells(sitting.press("p\r"), "Car") == cells(screen, "Car")
+  expect sitting.app.night().charged() == 22 and sitting.app.proposal is none
+}
+
+test "a plan that has gone stale is made again, and states its shortfall" {
+  var sitting = Sitting()
+  _ = sitting.press(down + down + right.repeat(9) + "0 0 0\rp")
+  sitting.now = moment("2026-01-15T04:10:00+01:00")
+  screen = sitting.press("\r")
+  expect screen.contains("here's a new plan") and sitting.app.night().charged() == 0
+  expect screen.contains("The car is 7.2 kWh short at 07:00: it gets 14.8 of 22.0 kWh.")
+}
+
+test "the screen says why there's no plan" {
+  expect screen_after("]p").contains("No plan: the car is plugged in at 17:00, which has no price")
+  screen = screen_after(down + "15\rp")
+  expect screen.contains("No plan: the fuse is overloaded at 17:00") and screen.contains("FUSE")
 }
