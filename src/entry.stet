@@ -1,6 +1,7 @@
 // Turns what the user types into numbers, and says what's wrong with it.
-import ./home { Charger }
-import ./units { Kw, Ore, Power, Price, read_number }
+import time
+import ./home { Charger, Rating }
+import ./units { Charge, Fee, Kroner, Kw, MeteredKw, Ore, Peak, Power, Price, read_number }
 
 pub data Mistake { message: Text }
 
@@ -29,6 +30,36 @@ pub fn charging_power(typed: Str, charger: Charger) -> Power {
   fail expected("0, or within the charger's {charger.lowest} to {charger.highest} kW", typed)
 }
 
+pub fn rating(typed: Str) -> Rating {
+  if read_number<Kw>(typed) is some(number) and Rating.of(number) is some(valid) { return valid }
+  fail expected("from 0.1 to 99.9 kW, with one decimal at most", typed)
+}
+
+pub fn charge(typed: Str) -> Charge {
+  if read_number<Kw>(typed) is some(number) and Charge.of(number) is some(valid) { return valid }
+  fail expected("from 0 to 250 kWh, with one decimal at most", typed)
+}
+
+pub fn peak(typed: Str) -> Peak {
+  if read_number<MeteredKw>(typed) is some(number) and Peak.of(number) is some(valid) {
+    return valid
+  }
+
+  fail expected("from 0 to 999.99 kW, with two decimals at most", typed)
+}
+
+pub fn fee(typed: Str) -> Fee {
+  if read_number<Kroner>(typed) is some(number) and Fee.of(number) is some(valid) { return valid }
+  fail expected("from 0 to 99999 kr, with two decimals at most", typed)
+}
+
+pub fn clock_hour(typed: Str) -> time.Hour {
+  if typed.trim_suffix(":00").to_int() is some(hour) and 0 <= hour <= 23 { return hour }
+  fail expected("a whole hour from 0 to 23", typed)
+}
+
+expect clock_hour(each("7", "07:00")) == 7
+expect clock_hour(each("24", "7:30")) fails Mistake { .. }
 expect words(" 1,5;2\t3\r\n") == ["1,5", "2", "3"]
 expect price("-0,35") == -0.35
 expect price(each("10000", "1.234", "kr", "99999999999999999999999")) fails Mistake { .. }

@@ -61,3 +61,21 @@ pub fn Tariff.step_name(self, position: Size) -> Text {
   next = @steps.get(position + 1) else return "{from} kW and up"
   "{from}–{next.from.text().without_trailing_zeros()} kW"
 }
+
+// Adds a step, or replaces the one that begins at the same level. Any other step's fee that would
+// be out of order follows it, so a new price list can be typed in any order.
+pub fn Tariff.with_step(self, new: Step) -> Tariff {
+  below = @steps
+    .filter(step => step.from < new.from)
+    .map(step => Step { ..step, fee: min(step.fee, new.fee) })
+  above = @steps
+    .filter(step => step.from > new.from)
+    .map(step => Step { ..step, fee: max(step.fee, new.fee) })
+  Tariff { steps: below + [new] + above }
+}
+
+pub fn Tariff.without_step(self, position: Size) -> Tariff {
+  require 0 < position < @steps.size
+
+  Tariff { steps: @steps[..position] + @steps[position + 1..] }
+}

@@ -17,3 +17,16 @@ test "every average has a step" {
   expect step_of([0]) == "0–2 kW"
   expect step_of([999.99, 999.99, 999.99]) == "25 kW and up"
 }
+
+test "any step can be set" (steps: List<Step>) {
+  var tariff = Tariff.typical()
+  for step in steps {
+    tariff = tariff.with_step(step)
+    expect tariff.steps.has(step)
+  }
+}
+
+test "only the fees that would be out of order follow a new one" {
+  raised = Tariff.typical().with_step(Step { from: 2, fee: 400 })
+  expect raised.steps.map(step => step.fee) == [130, 400, 400, 490, 630, 770, 1450]
+}
