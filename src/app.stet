@@ -1,12 +1,21 @@
 // The state of the interface, and what the user can do to it. It knows nothing of keys or screens.
 import ./calendar { Evening }
 import ./entry { Mistake }
+import ./fields { Field }
 import ./home { Appliance, Usage }
 import ./household { Household }
 import ./night { Hour, Night }
 import ./plan_rules { Window, open_hours }
 import ./planner
 import ./units
+
+pub table Page | title: Str {
+  grid         | "Grid"
+  peaks        | "Peaks"
+  home         | "Home"
+  steps        | "Fee steps"
+  help         | "Help"
+}
 
 pub type Row = price | other | appliance(Appliance)
 
@@ -27,7 +36,9 @@ pub data Proposal { plan: List<Usage>, window: Window }
 pub type App {
   pub readonly household: Household,
   pub readonly evening: Evening,
+  pub readonly page: Page = :grid,
   pub readonly cursor: Cursor,
+  pub selected: Size = 0,  // The position in a page's list of fields.
   pub readonly proposal: Proposal? = none,
   pub draft: Text? = none,  // What's being typed, until Enter or Esc.
   pub message: Text = "",
@@ -49,6 +60,22 @@ pub fn App.row(self) -> Row { rows[@cursor.row] }
 
 pub fn App.hour(self) -> Hour { @night().hours[@cursor.hour] }
 
+pub fn App.fields(self) -> List<Field> {
+  match @page {
+    :grid | :help => []
+    :peaks => fields.of_peaks(@evening)
+    :home => fields.of_home
+    :steps => fields.of_tariff(@household.tariff)
+  }
+}
+
+pub fn App.field(self) -> Field? { @fields().get(@selected) }
+
+pub fn App.turn_page(edit self, pages: Int) {
+  @page = Page.all[(Int(@page) + pages).floor_mod(Page.all.size)]
+  @selected = 0
+}
+
 // Moves the cursor, which stops at the grid's edges.
 pub fn App.move(edit self, hours: Int = 0, down: Int = 0) {
   @cursor = Cursor {
@@ -62,9 +89,10 @@ pub fn App.change_night(edit self, days: Int) {
   @move()  // The new night may be an hour shorter.
 }
 
-// Turns the selected appliance on or off. In a row of numbers, repeats the one from the hour
-// before.
+// Turns what's selected on or off. In a row of numbers, repeats the one from the hour before.
 pub fn App.toggle(edit self) {
+  if @field() is some(field) { return field.toggle(edit @household.home) }
+
   night = @night()
   before = night.hours.get(@cursor.hour - 1)
   match @row() {
@@ -79,6 +107,8 @@ pub fn App.toggle(edit self) {
 }
 
 pub fn App.erase(edit self) {
+  if @field() is some(field) { return field.erase(edit @household) }
+
   match @row() {
     :price => _ = @household.prices.swap_remove(@hour().start)
     :other => @set_usage(Usage { ..@hour().usage, other: 0 })
@@ -99,12 +129,19 @@ fn App.set_usage(edit self, usage: Usage) {
 // Enters the draft. One with a mistake changes nothing, and stays to be corrected.
 pub fn App.submit(edit self) {
   typed = @draft else return
-  @enter_cells(entry.words(typed)) catch mistake {
+  @enter(entry.words(typed)) catch mistake {
     @message = mistake.message
     return
   }
 
   @draft = none
+}
+
+fn App.enter(edit self, words: [Text]) {
+  field = @field() else return @enter_cells(words)
+  [word] = words else fail Mistake { message: "Type just one number here." }
+  field.enter(edit @household, word)
+  @selected = min(@selected + 1, @fields().size - 1)
 }
 
 // Fills one cell for each word, from the cursor on.
@@ -148,6 +185,7 @@ fn App.fill_prices(edit self, prices: [units.Price]) {
 
 pub fn App.propose(edit self, now: Moment) {
   night = @night()
+  @page = :grid
   @proposal = none
   plan = planner.propose(night, now) catch refusal {
     @message = "No plan: {refusal.reason()}."

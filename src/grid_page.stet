@@ -24,7 +24,6 @@ pub fn show(edit app: App) {
 
   show_bill(night)
   if app.draft is none { handle_arrows(edit app, night) }
-  if app.draft is none and app.proposal is none { handle_changes(edit app) }
 }
 
 // Says what the selected cell is, or what a change to it would cost.
@@ -69,12 +68,6 @@ fn appliance_hint(night: Night, hour: Hour, appliance: Appliance) -> Text {
 fn priced(energy: units.Power, hour: Hour) -> Text {
   price = hour.price else return "{energy} kWh"
   "{energy} kWh for {in_kroner(units.cost_of(energy, price))} kr"
-}
-
-fn handle_changes(edit app: App) {
-  action = if app.row() is :appliance(_) { "on/off" } else { "repeat" }
-  if ui.is_pressed(:char(' '), help: action) { app.toggle() }
-  if ui.is_pressed(:delete) or ui.is_pressed(:backspace) { app.erase() }
 }
 
 fn handle_arrows(edit app: App, night: Night) {

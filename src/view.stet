@@ -1,8 +1,10 @@
 // What the screen shows, and what each key does.
 import extra/term_ui as ui
-import ./app { App }
+import ./app { App, Page }
 import ./calendar
+import ./form_page
 import ./grid_page
+import ./help_page
 import ./palette
 
 pub fn show(edit app: App, now: Moment) {
@@ -12,10 +14,15 @@ pub fn show(edit app: App, now: Moment) {
     false
   })
 
-  ui.label(calendar.night_name(app.evening), style: palette.strong, align: :right)
-  grid_page.show(edit app)
+  show_heading(app)
+  match app.page {
+    :grid => grid_page.show(edit app)
+    :peaks | :home | :steps => form_page.show(edit app)
+    :help => help_page.show()
+  }
+
   if app.message.is_empty() {
-    ui.label(grid_page.hint(app), style: palette.accent)
+    ui.label(hint(app), style: palette.accent)
   } else {
     ui.text(app.message, style: palette.for_level(:caution))
   }
@@ -25,6 +32,26 @@ pub fn show(edit app: App, now: Moment) {
   ui.key_help()
 }
 
+fn show_heading(app: App) {
+  ui.row(() => {
+    for page in Page.all {
+      if page == app.page {
+        ui.label("[{page.title}]", style: palette.accent)
+      } else {
+        ui.label(" {page.title} ")
+      }
+    }
+
+    ui.spacer()
+    ui.label(calendar.night_name(app.evening), style: palette.strong)
+  })
+}
+
+fn hint(app: App) -> Text {
+  if app.field() is some(field) { return form_page.hint(field) }
+  if app.page is :grid { grid_page.hint(app) } else { "" }
+}
+
 // There's no q here, since it wouldn't be clear whose timers it printed.
 fn handle_proposal(edit app: App, now: Moment) {
   if ui.is_pressed(:enter, help: "use this plan") { app.accept(now) }
@@ -32,20 +59,36 @@ fn handle_proposal(edit app: App, now: Moment) {
 }
 
 fn handle_keys(edit app: App, now: Moment) {
+  if app.page is not :help { handle_changes(edit app) }
+  if app.page is :grid and ui.is_pressed(:char('[')) { app.change_night(-1) }
+  if app.page is :grid and ui.is_pressed(:char(']'), help: "next night") { app.change_night(1) }
+  if ui.is_pressed(:tab, help: "next page") { app.turn_page(1) }
+  if ui.is_pressed(:tab, mods: :shift) { app.turn_page(-1) }
+  if ui.is_pressed(:char('p'), help: "plan") { app.propose(now) }
+  if ui.is_pressed(:char('q'), help: "print and quit") { ui.quit() }
+}
+
+fn handle_changes(edit app: App) {
+  if ui.is_pressed(:char(' '), help: space_help(app)) { app.toggle() }
+  if ui.is_pressed(:delete) or ui.is_pressed(:backspace) { app.erase() }
   ui.on_event(event => {
     match event {
       :key(:char(char), :plain) if char is '0'..='9' | '-' => app.draft = "{char}"
+      :key(:char('.' | ','), :plain) => app.draft = "0."
       :paste(text) => app.draft = text.words().list().join(" ")
       else => return false
     }
 
     true
   })
+}
 
-  if ui.is_pressed(:char('[')) { app.change_night(-1) }
-  if ui.is_pressed(:char(']')) { app.change_night(1) }
-  if ui.is_pressed(:char('p'), help: "plan") { app.propose(now) }
-  if ui.is_pressed(:char('q'), help: "print and quit") { ui.quit() }
+fn space_help(app: App) -> Str {
+  match app.field() {
+    some(:continuous(_)) => "yes/no"
+    some(_) => ""
+    none => if app.row() is :appliance(_) { "on/off" } else { "repeat" }
+  }
 }
 
 fn show_draft(edit app: App) {

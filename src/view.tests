@@ -1,6 +1,9 @@
 // A Session runs the view with no terminal.
+import json
 import extra/tui
 import ./example
+import ./household
+import ./storage
 import ./helpers { moment }
 
 const up = "\x1b[A"
@@ -8,6 +11,7 @@ const down = "\x1b[B"
 const right = "\x1b[C"
 const left = "\x1b[D"
 const delete = "\x1b[3~"
+const shift_tab = "\x1b[Z"
 const escape = "\x1b"
 const home_key = "\x1b[H"
 const end_key = "\x1b[F"
@@ -61,7 +65,7 @@ test "the grid scrolls to follow the cursor, which stops at the edges" {
 test "a screen of any size can be drawn" (columns: u8, rows: u8) {
   var sitting = Sitting()
   sitting.session.resize((Int(columns), Int(rows)))
-  _ = sitting.press(end_key)
+  for _ in Page.all { _ = sitting.press(end_key + "\t") }
 }
 
 test "typed numbers fill the hours from the cursor on, and Space repeats the last" {
@@ -130,4 +134,60 @@ test "the screen says why there's no plan" {
   expect screen_after("]p").contains("No plan: the car is plugged in at 17:00, which has no price")
   screen = screen_after(down + "15\rp")
   expect screen.contains("No plan: the fuse is overloaded at 17:00") and screen.contains("FUSE")
+}
+
+test "a number may begin with its decimal mark" {
+  expect cells(screen_after(down + each(".5\r", ",5\r")), "Other use").starts_with("0.5 ")
+}
+
+test "a day has one past peak, which a second entry replaces" {
+  var sitting = Sitting()
+  screen = sitting.press("\t12\r" + up + "13\r11\r" + delete)
+  expect cells(screen, " Thu 1 Jan").starts_with("13.00 kW ◂ counts")
+  expect cells(screen, " Sat 3 Jan").starts_with("– kW")
+  expect cells(screen, " Thu 15 Jan").starts_with("– kW ◂ counts, with 10.40 kW from the grid")
+  expect sitting.press(shift_tab).contains("peaks 13.00, 11.00, 10.40 average 11.46")
+}
+
+test "the home's settings and the fee's steps reach the grid" {
+  expect screen_after("\t\t40\r3\r6\rp").contains("The car is 17.8 kWh short at 06:00")
+  expect cells(screen_after("\t\t" + down.repeat(5) + " "), " Car is continuous") == "yes"
+  expect screen_after("\t\t\t" + down + down + "400\r\t\t").contains("fee rises by 190.00 kr")
+  expect screen_after("\t\t\t1 450\r").contains("Type just one number here.")
+}
+
+test "an arrow doesn't send a half-typed number to another field" {
+  expect cells(screen_after("\t\t40" + down + "\r"), " Car needs") == "40.0 kWh"
+}
+
+const all_keys = [
+  up,
+  down,
+  left,
+  right,
+  home_key,
+  end_key,
+  delete,
+  escape,
+  shift_tab,
+  "\t",
+  "\r",
+  " ",
+  "[",
+  "]",
+  "p",
+  "p\r",
+  "-",
+  "0\r",
+  "3\r",
+  "11\r",
+  "99.9\r",
+]
+
+test "no keys break the program, or leave entries that can't be read back" (choices: List<u8>) {
+  var sitting = Sitting()
+  for choice in choices { _ = sitting.press(all_keys[choice % all_keys.size]) }
+
+  entered = sitting.app.household
+  expect json.decode_saved<household.Household>(storage.file_text(entered)) == entered
 }
