@@ -9,7 +9,14 @@ pub data Finding { level: Level, text: Text }
 
 // Returns the findings with the most serious first, so that a small screen still shows those.
 pub fn about(night: Night) -> List<Finding> {
-  all: [Finding?; 5] = [fuse(night), charge(night), charger(night), step(night), prices(night)]
+  all: [Finding?; 6] = [
+    fuse(night),
+    charge(night),
+    charger(night),
+    step(night),
+    away(night),
+    prices(night),
+  ]
   all.filter_map(finding => finding).sorted_by(finding => -Int(finding.level))
 }
 
@@ -42,6 +49,14 @@ fn step(night: Night) -> Finding {
   Finding {
     level: :caution,
     text: "Step up: the monthly fee rises by {bill.added_fee(night)} kr because of {hours}.",
+  }
+}
+
+fn away(night: Night) -> Finding? {
+  hours = try hours_where(night, hour => hour.usage.car > 0 and not night.is_plugged_in(hour))
+  Finding {
+    level: :caution,
+    text: "The car isn't plugged in at {hours}, so that charge doesn't count.",
   }
 }
 

@@ -24,3 +24,9 @@ test "each problem is named with its hours, the worst first" {
     "Left out of the bill, with no price yet: 11:00–12:00.",
   ]
 }
+
+test "charging while the car is away is pointed out" {
+  var night = quiet_night()
+  night.hours[at(7)].usage.car = 2
+  expect texts(night).has("The car isn't plugged in at 07:00–08:00, so that charge doesn't count.")
+}

@@ -1,8 +1,8 @@
 // What a plan may change, and the rules that every plan keeps.
 import ./home { Usage, comes_before }
-import ./night { Night }
+import ./night { Hour, Night }
 
-// The positions of the hours that a plan may change.
+// The positions of the hours that a plan may rearrange.
 pub data Window { start: Size, end: Size } where start <= end
 
 // Returns the hours when the car is plugged in, less those that have begun. A night that's over is
@@ -27,6 +27,11 @@ pub fn is_under_way(night: Night, window: Window) -> Bool {
     and hour.usage.car > 0
 }
 
+// Outside the window, a plan only drops charging for which the car isn't there.
+pub fn outside_window(night: Night, hour: Hour) -> Usage {
+  if night.is_plugged_in(hour) { hour.usage } else { Usage { ..hour.usage, car: 0 } }
+}
+
 pub fn keeps_the_rules(night: Night, window: Window, plan: [Usage]) -> Bool {
   plan.size == night.hours.size
     and window.end <= plan.size
@@ -35,7 +40,7 @@ pub fn keeps_the_rules(night: Night, window: Window, plan: [Usage]) -> Bool {
       if window.start <= at < window.end {
         may_replace(night.home, night.hours[at].usage, usage)
       } else {
-        usage == night.hours[at].usage
+        usage == outside_window(night, night.hours[at])
       }
     }
     and keeps_running_time(night, plan)

@@ -50,15 +50,15 @@ pub fn propose(night: Night, now: Moment) -> List<Usage> {
   plan
 }
 
-fn without_movable(take night: Night, window: Window) -> Night {
-  for at in window.start..window.end {
-    edit usage = night.hours[at].usage
+fn without_movable(night: Night, window: Window) -> Night {
+  var fixed = night.hours.map(hour => plan_rules.outside_window(night, hour))
+  for edit usage in fixed[window.start..window.end] {
     usage.car = 0
     if not night.home.heater.is_continuous { usage.heater = false }
     if not night.home.dishwasher.is_continuous { usage.dishwasher = false }
   }
 
-  night
+  night.with_schedule(fixed)
 }
 
 fn search(night: Night, window: Window, lowest: DailyPeaks) -> List<Usage>? {

@@ -104,3 +104,11 @@ test "there's no plan if the fuse can't be kept" {
   night.home.fuse = 2.9
   expect propose(night, early) fails :no_room
 }
+
+test "charging that was entered while the car is away doesn't stay as a second run" {
+  var night = quiet_night(past_peaks: [9, 9, 9])
+  night.home.car.is_continuous = true
+  for clock in [16, 17, 18, 7] { night.hours[at(clock)].usage.car = 7.4 }
+  for clock in [1, 2, 3] { night.hours[at(clock)].price = 10 }
+  expect car_hours(planned(night)) == [1, 2, 3]
+}

@@ -35,7 +35,7 @@ pub fn best_under(night: Night, window: Window, limits: DailyPeaks) -> List<Usag
   problem.fill_tables(edit tables, stage, need + night.home.car.charger.lowest.units)
   var amount_left = try best_amount(table_for(tables, stage), need)
 
-  var plan = night.schedule()
+  var plan = night.hours.map(hour => plan_rules.outside_window(night, hour))
   for at in window.start..window.end {
     previous = if at > 0 { plan[at - 1].car.units } else { 0 }
     (choice, amount) = best_step(problem.choices(stage), tables, amount_left, previous)
