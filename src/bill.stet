@@ -3,6 +3,7 @@ import time { YearMonth }
 import ./home { Usage }
 import ./night { Hour, Night }
 import ./peaks { Reading, counted_peaks }
+import ./tariff { Tariff }
 import ./units { Cost, Fee, Kroner, Load, MeteredKw, as_peak, cost_of }
 
 const all_loads: List<Load> = List.filled_by(4001, tenths => Load(units.Kw.units(tenths)))
@@ -61,11 +62,20 @@ pub fn monthly_fees(night: Night, tonight: DailyPeaks) -> List<MonthlyFee> {
   readings = night.past_peaks + own
   var months = own.map(reading => reading.day.year_month())
   months.dedup()
-  months.map(month => {
-    counted = counted_peaks(readings, month)
-    step = night.tariff.step_for(counted.map(reading => reading.peak))
-    MonthlyFee { month, counted, step, fee: night.tariff.steps[step].fee }
-  })
+  months.map(month => monthly_fee(night.tariff, readings, month))
+}
+
+fn monthly_fee(tariff: Tariff, readings: [Reading], month: YearMonth) -> MonthlyFee {
+  // The fee is that of the step for the peaks that count, and those are all on different days.
+  claim result.counted == counted_peaks(readings, month)
+  claim result.fee == tariff.steps[tariff.step_for(result.counted.map(reading => reading.peak))].fee
+  claim every i in 0..result.counted.size {
+    every j in 0..i { result.counted[i].day != result.counted[j].day }
+  }
+
+  counted = counted_peaks(readings, month)
+  step = tariff.step_for(counted.map(reading => reading.peak))
+  MonthlyFee { month, counted, step, fee: tariff.steps[step].fee }
 }
 
 pub fn total_fee(night: Night, tonight: DailyPeaks) -> Kroner {

@@ -35,6 +35,21 @@ data PeakRange { low: DailyPeaks, high: DailyPeaks, plan: List<Usage>, bound: Sc
 pub fn propose(night: Night, now: Moment) -> List<Usage> {
   claim if succeeds { keeps_the_rules(night, open_hours(night, now), result) }
 
+  // The grid with the plan in it never overloads the fuse.
+  claim if succeeds {
+    every usage in result { night.home.load(usage) <= night.home.fuse }
+  }
+
+  // No hour is taken from a continuous water heater or dishwasher.
+  claim if succeeds {
+    every at, hour in night.hours {
+      (if night.home.heater.is_continuous and hour.usage.heater { result[at].heater })
+        and (if night.home.dishwasher.is_continuous and hour.usage.dishwasher {
+          result[at].dishwasher
+        })
+    }
+  }
+
   window = open_hours(night, now)
   if night.hours[window.start..window.end].first_where(hour => hour.price is none) is some(hour) {
     fail Refusal.no_price(hour)

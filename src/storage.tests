@@ -1,3 +1,4 @@
+import sim
 import system { FakeDisk }
 import tasks
 import ./helpers { evening, moment }
@@ -51,4 +52,15 @@ test "a file that breaks a rule is neither read nor overwritten" {
   expect load("home.json") fails json.Error { .. }
   expect save("home.json", Household.new(), with_fuse(9)) fails json.Error { .. }
   expect Fs.files["home.json"] == damaged
+}
+
+test "after a crash or a failing disk, the file has the old entries or the new" {
+  save("home.json", Household.new(), with_fuse(8))
+  simulate(() => sim.with_crashes(() => {
+    save("home.json", with_fuse(8), with_fuse(9)) catch _ {}
+  }))
+
+  Disk.restart(Sim.below(9))
+  found = json.decode_saved<Household>(Fs.files["home.json"])
+  expect found == with_fuse(8) or found == with_fuse(9)
 }
