@@ -5,6 +5,7 @@
 - **Which step is an average of exactly 5 kW in?** We assume the higher one, so a plan stays below the line.
 - **What if a month has fewer than three peaks so far?** We average those that it has. Counting the others as zero would promise a step that the next ordinary day would break.
 - **How is the main fuse given?** As the power that it allows, in kW. Phases aren't modeled, and a load is taken to be steady for its hour.
+- **Should a plan leave a margin below the next step?** It leaves none, and doesn't guess at the rest of the month. To get one, enter a little more under Other use.
 
 ## Rules that must always hold
 1. Each day gives at most one peak to my monthly fee, and the fee is the step for the average of the three highest.
@@ -14,3 +15,20 @@
 5. If the appliances' hours push me up a step, I'm warned, and shown which hours do it.
 6. The timer settings say just what the grid says.
 7. What I've entered isn't lost or overwritten without my being told.
+
+## Other rules
+- A grid runs from noon to noon in Norwegian time, in whole hours, and has 23 or 25 when the clocks change. The program opens the one that ends with the next departure.
+- A day's peak is the higher of the one entered for it and its hours in the grid that's shown. Other nights' grids don't count, since they're plans and not readings.
+- A month's last night has a fee for each of its two months.
+- A step up is measured against the fee with all three appliances off.
+- A price is all that a kWh costs, and may be negative. An hour with no price is left out of the bill, with a warning. A list of prices may run on into the next night.
+- A plan first charges the car as fully as it can, even if that costs a step. Then it takes the lowest sum of energy and fee, then the fewest moved hours, and then the lowest peaks.
+- A plan sets the charger in steps of 0.1 kW, and may pass the car's need by less than an hour at the charger's lowest power.
+- While the car is plugged in, a plan keeps the hours that have begun, and counts their charge. A continuous car that's charging goes on or stops for good, but one that has already stopped may get one new run. A night that's over is planned whole.
+- Charging while the car isn't plugged in doesn't count toward its need, and a plan drops it.
+- There's no plan if one of its hours has no price, or if the fuse would be overloaded in any hour even without the car. The screen says why.
+- A night that hasn't been changed has the latest earlier night's other use, water heater and dishwasher, and no charging. With no earlier night, other use is 1 kW.
+- A higher step never has a lower fee. Setting one fee moves any other that would be out of order.
+- If another copy has changed the file, it's read again, and the user is asked to repeat their latest change. Entries that can't be saved at the end are printed.
+- Ctrl-C saves, but prints no timers.
+- Numbers outside these ranges are refused: 0 to 99.9 kW for a load, and from 0.1 for the fuse or an appliance; 0 to 250 kWh for the car; 0 to 999.99 kW for a peak or a step; -999 to 9999 øre; and 0 to 99,999 kr for a fee.
