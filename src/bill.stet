@@ -17,16 +17,12 @@ pub fn DailyPeaks.on_day_of(self, hour: Hour) -> Load {
   if hour.is_morning() { @morning } else { @evening }
 }
 
-pub fn DailyPeaks.replaced(self, hour: Hour, load: Load) -> DailyPeaks {
+fn DailyPeaks.raised(self, hour: Hour, load: Load) -> DailyPeaks {
   if hour.is_morning() {
-    DailyPeaks { ..self, morning: load }
+    DailyPeaks { ..self, morning: max(@morning, load) }
   } else {
-    DailyPeaks { ..self, evening: load }
+    DailyPeaks { ..self, evening: max(@evening, load) }
   }
-}
-
-pub fn DailyPeaks.raised(self, hour: Hour, load: Load) -> DailyPeaks {
-  @replaced(hour, max(@on_day_of(hour), load))
 }
 
 pub fn daily_peaks(night: Night) -> DailyPeaks {
@@ -108,19 +104,41 @@ pub fn fee_rise_if(night: Night, hour: Hour, usage: Usage) -> Kroner {
   total_fee(night, now.raised(hour, night.home.load(usage))) - total_fee(night, now)
 }
 
-// Returns the lowest load at which this hour raises the fee above the idle home's, if there is one.
-// The two days share an average, so this allows for the other day's peak, unless that raises the
-// fee by itself and has to come down anyway.
-pub fn step_line(night: Night, hour: Hour) -> Load? {
+// For each day, the lowest load that raises the fee above the idle home's, if any load can.
+pub data StepLines { evening: Load?, morning: Load? }
+
+pub fn step_lines(night: Night) -> StepLines {
   idle = idle_peaks(night)
   idle_fee = total_fee(night, idle)
-  beside_other_day = daily_peaks(night).replaced(hour, idle.on_day_of(hour))
-  base = if total_fee(night, beside_other_day) > idle_fee { idle } else { beside_other_day }
-  all_loads.get(
-    all_loads.partition_point(load => total_fee(night, base.raised(hour, load)) <= idle_fee)
-  )
+
+  // The two days share an average, so each one's line allows for the other's hours, apart from
+  // those that raise the fee by themselves and have to come down anyway.
+  var staying = idle
+  for hour in night.hours {
+    load = night.load(hour)
+    if total_fee(night, idle.raised(hour, load)) <= idle_fee {
+      staying = staying.raised(hour, load)
+    }
+  }
+
+  StepLines {
+    evening: lowest_load_where(
+      evening => total_fee(night, DailyPeaks { ..staying, evening }) > idle_fee
+    ),
+    morning: lowest_load_where(
+      morning => total_fee(night, DailyPeaks { ..staying, morning }) > idle_fee
+    ),
+  }
 }
 
-pub fn raises_fee(night: Night, hour: Hour) -> Bool {
-  step_line(night, hour) is some(line) and night.load(hour) >= line
+fn lowest_load_where(is_too_high: fn(Load) -> Bool) -> Load? {
+  all_loads.get(all_loads.partition_point(load => not is_too_high(load)))
+}
+
+pub fn StepLines.on_day_of(self, hour: Hour) -> Load? {
+  if hour.is_morning() { @morning } else { @evening }
+}
+
+pub fn StepLines.is_reached(self, night: Night, hour: Hour) -> Bool {
+  @on_day_of(hour) is some(line) and night.load(hour) >= line
 }

@@ -6,7 +6,7 @@ fn fees(night: Night) -> List<Fee> {
 }
 
 fn marked_hours(night: Night) -> List<Text> {
-  night.hours.filter(hour => raises_fee(night, hour)).map(hour => hour.name())
+  night.hours.filter(hour => step_lines(night).is_reached(night, hour)).map(hour => hour.name())
 }
 
 test "energy costs its hour's price, and an hour without one is left out" {
@@ -22,7 +22,7 @@ test "a cheap hour can cost a whole step" {
   var night = quiet_night(past_peaks: [4.6, 4.4, 4.1])
   night.hours[at(3)].usage.car = 4.9
   expect added_fee(night) == 0 and marked_hours(night).is_empty()
-  expect step_line(night, night.hours[at(3)]) == some(6)
+  expect step_lines(night).morning == some(6)
   expect fee_rise_if(night, night.hours[at(4)], Usage { other: 1, car: 7.4 }) == 140
 
   night.hours[at(3)].usage.car = 5
@@ -121,11 +121,30 @@ test "hours are marked just when the fee rises, and clearing them brings it back
 
   var cleared = copy night
   for position, hour in night.hours {
-    if raises_fee(night, hour) {
+    if step_lines(night).is_reached(night, hour) {
       expect hour.usage.car > 0
       cleared.hours[position].usage.car = 0
     }
   }
 
   expect added_fee(cleared) == 0
+}
+
+test "two hours that only raise the fee together are marked, even beside higher ones" {
+  var night = quiet_night(past_peaks: [4, 4, 4])
+  for clock in [22, 1] { night.hours[at(clock)].usage.car = 7.4 }
+  for clock in [23, 0] { night.hours[at(clock)].usage.car = 5 }
+  expect marked_hours(night) == ["22:00", "23:00", "00:00", "01:00"]
+
+  generated = drawn_night(
+    1,
+    [(3, 6)],
+    [
+      Entry { position: 0, other: 71, car: 104 },
+      Entry { position: 12, other: 0, car: 119 },
+      Entry { position: 1, other: 120, car: 99 },
+      Entry { position: 13, other: 75, car: 99 },
+    ],
+  )
+  expect marked_hours(generated) == ["12:00", "13:00", "00:00", "01:00"]
 }

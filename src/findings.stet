@@ -44,7 +44,8 @@ fn charger(night: Night) -> Finding? {
 }
 
 fn step(night: Night) -> Finding {
-  hours = hours_where(night, hour => bill.raises_fee(night, hour))
+  lines = bill.step_lines(night)
+  hours = hours_where(night, hour => lines.is_reached(night, hour))
     else return Finding { level: :fine, text: "These hours don't raise the monthly fee." }
   Finding {
     level: :caution,

@@ -1,7 +1,7 @@
 // Draws the grid of appliances by hour, with a bar for each hour's load below it.
 import extra/tui { Frame, Run, Style }
 import ./app { Cursor, Row, rows }
-import ./bill
+import ./bill { StepLines }
 import ./calendar
 import ./findings { Level }
 import ./home { Appliance }
@@ -57,6 +57,7 @@ fn visible_columns(night: Night, cursor: Cursor, width: Int) -> List<Column> {
 }
 
 pub fn draw_cells(edit frame: Frame, night: Night, cursor: Cursor) {
+  steps = bill.step_lines(night)
   columns = visible_columns(night, cursor, frame.columns)
   draw_headings(edit frame, night, cursor, columns)
   for column in columns {
@@ -73,11 +74,11 @@ pub fn draw_cells(edit frame: Frame, night: Night, cursor: Cursor) {
       put_cell(edit frame, column, first_row_line + index, content)
     }
 
-    level = level_of(night, hour)
+    level = level_of(night, steps, hour)
     style = palette.for_level(level)
     put_cell(edit frame, column, total_line, Run { text: night.load(hour).text(), style })
     put_cell(edit frame, column, mark_line, Run { text: level_mark(level), style })
-    limit = bill.step_line(night, hour).map(load => load.text()) else "–"
+    limit = steps.on_day_of(hour).map(load => load.text()) else "–"
     put_cell(edit frame, column, step_line, Run { text: limit, style: muted })
   }
 }
@@ -166,10 +167,10 @@ fn appliance_cell(night: Night, hour: Hour, appliance: Appliance) -> Run {
   }
 }
 
-fn level_of(night: Night, hour: Hour) -> Level {
+fn level_of(night: Night, steps: StepLines, hour: Hour) -> Level {
   if night.is_over_fuse(hour) {
     :danger
-  } else if bill.raises_fee(night, hour) {
+  } else if steps.is_reached(night, hour) {
     :caution
   } else {
     :fine
@@ -178,20 +179,23 @@ fn level_of(night: Night, hour: Hour) -> Level {
 
 // Draws the loads as bars, in front of a dashed line where the fee steps up.
 pub fn draw_bars(edit frame: Frame, night: Night, cursor: Cursor) {
-  top = night.hours.map(hour => max(night.load(hour), reachable_step(night, hour) else 0)).max()
+  steps = bill.step_lines(night)
+  top = night.hours
+      .map(hour => max(night.load(hour), reachable_step(night, steps, hour) else 0))
+      .max()
     else 0
   if top == 0 or frame.rows < 2 { return }
 
   frame.put(0, 0, "{top} kW", muted)
   for column in visible_columns(night, cursor, frame.columns) {
     hour = night.hours[column.position]
-    if reachable_step(night, hour) is some(limit) {
+    if reachable_step(night, steps, hour) is some(limit) {
       line = frame.rows - (limit.units * frame.rows).ceil_div(top.units)
       frame.put(column.left, line, "╌".repeat(cell_width), Style { color: :yellow })
     }
 
     bar = (night.load(hour).units * frame.rows * 8).ceil_div(top.units)
-    style = palette.for_level(level_of(night, hour))
+    style = palette.for_level(level_of(night, steps, hour))
     for above in 0..bar.ceil_div(8) {
       block = eighths[min(bar - above * 8, 8)].repeat(cell_width - 1)
       put_cell(edit frame, column, frame.rows - 1 - above, Run { text: block, style })
@@ -199,7 +203,7 @@ pub fn draw_bars(edit frame: Frame, night: Night, cursor: Cursor) {
   }
 }
 
-fn reachable_step(night: Night, hour: Hour) -> Kw? {
-  limit = try bill.step_line(night, hour)
+fn reachable_step(night: Night, steps: StepLines, hour: Hour) -> Kw? {
+  limit = try steps.on_day_of(hour)
   if limit <= night.home.fuse { limit } else { none }
 }
