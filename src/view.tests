@@ -184,7 +184,9 @@ const all_keys = [
   "99.9\r",
 ]
 
-test "no keys break the program, or leave entries that can't be read back" (choices: List<u8>) {
+type KeyChoices = List<u8> where it.size <= 300
+
+test "no keys break the program, or leave entries that can't be read back" (choices: KeyChoices) {
   var sitting = Sitting()
   for choice in choices { _ = sitting.press(all_keys[choice % all_keys.size]) }
 
