@@ -1,4 +1,5 @@
 import ./helpers { evening, moment }
+import ./model
 
 test "a night has 24 hours, unless the clocks change" {
   ordinary = hours_of(evening("2027-01-08")).map(hour => hour.clock)
@@ -20,3 +21,12 @@ test "the coming night changes when the car leaves, by Norwegian time" {
 
 expect night_name(evening("2026-12-31")) == "Thu 31 Dec to Fri 1 Jan 2027"
 expect hours_of(evening("9998-12-31")).size == 24
+
+// The weekdays and the leap years come round again after 28 years, except at some centuries.
+test "every night has the hours that a clock in Norway shows" {
+  year = each(List.filled_by(28, after => 2000 + after) + [2100, 9998])
+  for date in evening("{year}-01-01").through(evening("{year}-12-31")) {
+    expect hours_of(date).map(hour => (hour.start, Int(hour.clock)))
+      == model.hours(date).map(hour => (hour.start, hour.clock))
+  }
+}

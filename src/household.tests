@@ -1,4 +1,7 @@
+import ./bill
+import ./drawn
 import ./helpers { at, evening }
+import ./model
 
 fn with_hour(take household: Household, date: Str, clock: time.Hour, usage: Usage) -> Household {
   var schedule = household.night(evening(date)).schedule()
@@ -22,4 +25,30 @@ test "a night has the peaks of the months that it touches" {
   for date in ["2026-01-05", "2027-01-05", "2027-02-01"] { household.peaks[evening(date)] = 4 }
   expect household.night(evening("2027-01-30")).past_peaks.size == 1
   expect household.night(evening("2027-01-31")).past_peaks.size == 2
+}
+
+test "the fee for what was entered matches the model's, on any night" (seed: Int) {
+  drawn.Family { household, evening: date } = drawn.family(seed)
+  night = household.night(date)
+  hours = model.hours(date)
+  expect night.hours.map(hour => night.day_of(hour)) == hours.map(hour => hour.day)
+  expect bill.monthly_fees(night, bill.daily_peaks(night)).map(monthly => monthly.fee)
+    == model.fees(household, hours, model.loads(household, date))
+}
+
+test "an average is compared with a step in hundredths, with each peak on its own day" {
+  (today, tomorrow) =
+    each(("2027-06-14", "2027-06-15"), ("2027-03-27", "2027-03-28"), ("2028-02-28", "2028-02-29"))
+  date = evening(today)
+  var household = Household.new()
+  household.set_schedule(date, model.hours(date).map(hour => Usage {
+    other: if hour.clock == 23 { 4 } else if hour.clock == 0 { 6 } else { 0 },
+  }))
+
+  // Tomorrow's entry is lower than its hour in the grid, so it adds nothing.
+  household.peaks[evening(tomorrow)] = 5.99
+  (third, fee) = each((Peak(4.99), 210), (Peak(5), 350))
+  household.peaks[date.with_day(1)] = third
+  night = household.night(date)
+  expect bill.total_fee(night, bill.daily_peaks(night)) == units.Kroner(fee)
 }

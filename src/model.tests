@@ -1,0 +1,77 @@
+// The spec's clock and fee, written plainly for the tests to compare against. It reads a
+// household's entries directly, and calls none of the program's rules. A load is in tenths of a kW.
+import time { Date }
+import ./home { Home, Usage }
+import ./household { Household }
+import ./units { Kroner }
+
+// An hour as a clock in Norway shows it.
+pub data WallHour { start: Moment, day: Date, clock: Int }
+
+pub fn last_sunday(year: Int, month: Int) -> Date {
+  last_week = List.filled_by(7, back => Date.of(year, month, 31 - back) else panic("too short"))
+  last_week.first_where(day => day.day_number().floor_mod(7) == 3)  // 4 January 1970 was a Sunday.
+    else panic("every week has a Sunday")
+}
+
+// Summer time runs from 01:00 UTC on the last Sunday of March to the same in October.
+pub fn is_summer(moment: Moment) -> Bool {
+  year = time.date(moment).year
+  last_sunday(year, 3).start_of_day() + 1h <= moment < last_sunday(year, 10).start_of_day() + 1h
+}
+
+pub fn wall_hour(start: Moment) -> WallHour {
+  wall = start + if is_summer(start) { 2h } else { 1h }
+  WallHour { start, day: time.date(wall), clock: time.time_of_day(wall).hour }
+}
+
+// Returns the hours from noon on that date to the next noon.
+pub fn hours(evening: Date) -> List<WallHour> {
+  List
+    .filled_by(26, after => wall_hour(evening.start_of_day() + 1h * (10 + after)))
+    .filter(hour => (hour.day == evening) == (hour.clock >= 12))
+}
+
+// Returns what was entered for a night, all of whose hours have been stored.
+pub fn schedule(household: Household, evening: Date) -> List<Usage> {
+  hours(evening).map(hour => household.usage.get(hour.start) else panic("that hour isn't stored"))
+}
+
+pub fn load(house: Home, usage: Usage) -> Int {
+  usage.other.units
+    + usage.car.units
+    + (if usage.heater { house.heater.power.units } else { 0 })
+    + (if usage.dishwasher { house.dishwasher.power.units } else { 0 })
+}
+
+pub fn loads(household: Household, evening: Date) -> List<Int> {
+  schedule(household, evening).map(usage => load(household.home, usage))
+}
+
+// Returns the fee for each month that the hours touch, if they had these loads.
+pub fn fees(household: Household, night: [WallHour], night_loads: [Int]) -> List<Kroner> {
+  var peak_by_day = Map<Date, Int>()
+  for day, peak in household.peaks { peak_by_day[day] = peak.units }
+  for at, hour in night {
+    peak_by_day[hour.day] = max(peak_by_day.get(hour.day) else 0, night_loads[at] * 10)
+  }
+
+  night.chunks_by(hour => hour.day.month).map(part => {
+    peaks = peak_by_day.filter_map((day, peak) => if day.with_day(1) == part[0].day.with_day(1) {
+      peak
+    } else {
+      none
+    })
+
+    fee_for(household, peaks.sorted().last_items(3))
+  })
+}
+
+fn fee_for(household: Household, highest: [Int]) -> Kroner {
+  var fee: Kroner = 0
+  for step in household.tariff.steps {
+    if highest.sum() / highest.size >= step.from.units { fee = step.fee }
+  }
+
+  fee
+}
