@@ -48,9 +48,67 @@ pub fn idle_peaks(night: Night) -> DailyPeaks {
   highest
 }
 
+// Returns the fee for each month that the night touches, with the grid as it stands.
+pub fn current_fees(night: Night) -> List<MonthlyFee> {
+  // Each of those months is charged once.
+  claim result.size
+    == if night.evening.year_month() == night.morning().year_month() { 1 } else { 2 }
+  claim result[0].month == night.evening.year_month()
+  claim result[result.size - 1].month == night.morning().year_month()
+
+  // Its fee is that of the step for at most three peaks, which are all on different days.
+  claim every monthly in result {
+    1 <= monthly.counted.size <= 3
+      and monthly.step == night.tariff.step_for(monthly.counted.map(reading => reading.peak))
+      and monthly.fee == night.tariff.steps[monthly.step].fee
+      and every i in 0..monthly.counted.size {
+        every j in 0..i { monthly.counted[i].day != monthly.counted[j].day }
+      }
+  }
+
+  // Each of those was entered for its day, or is in the grid on that day.
+  claim every monthly in result {
+    every reading in monthly.counted {
+      reading.day.year_month() == monthly.month
+        and (night.past_peaks.has(reading) or is_in_grid(night, reading))
+    }
+  }
+
+  // Nothing that's higher has been left out.
+  claim every monthly in result {
+    every reading in night.past_peaks { monthly.allows_for(reading.day, reading.peak.units) }
+  }
+
+  claim every monthly in result {
+    every hour in night.hours {
+      monthly.allows_for(date_of(night, hour), night.load(hour).units * 10)
+    }
+  }
+
+  monthly_fees(night, daily_peaks(night))
+}
+
+spec fn date_of(night: Night, hour: Hour) -> time.Date {
+  if hour.clock >= 12 { night.evening } else { night.morning() }
+}
+
+spec fn is_in_grid(night: Night, reading: Reading) -> Bool {
+  (reading.peak == 0 and (reading.day == night.evening or reading.day == night.morning()))
+    or any hour in night.hours {
+      date_of(night, hour) == reading.day and night.load(hour).units * 10 == reading.peak.units
+    }
+}
+
+// Whether a use is outside the month, or no higher than its day's counted peak or than all three.
+pub spec fn MonthlyFee.allows_for(self, day: time.Date, hundredths: Int) -> Bool {
+  day.year_month() != @month
+    or @counted.any(counted => counted.day == day and counted.peak.units >= hundredths)
+    or (@counted.size == 3 and @counted.all(counted => counted.peak.units >= hundredths))
+}
+
 // Returns the fee for the night's month if it had these peaks, and for the next month too if that
 // begins at midnight.
-pub fn monthly_fees(night: Night, tonight: DailyPeaks) -> List<MonthlyFee> {
+fn monthly_fees(night: Night, tonight: DailyPeaks) -> List<MonthlyFee> {
   own = [
     Reading { day: night.evening, peak: as_peak(tonight.evening) },
     Reading { day: night.morning(), peak: as_peak(tonight.morning) },
@@ -63,7 +121,7 @@ pub fn monthly_fees(night: Night, tonight: DailyPeaks) -> List<MonthlyFee> {
 
 fn monthly_fee(tariff: Tariff, readings: [Reading], month: YearMonth) -> MonthlyFee {
   // The fee is that of the step for the peaks that count, and those are all on different days.
-  claim result.counted == counted_peaks(readings, month)
+  claim result.month == month and result.counted == counted_peaks(readings, month)
   claim result.fee == tariff.steps[tariff.step_for(result.counted.map(reading => reading.peak))].fee
   claim every i in 0..result.counted.size {
     every j in 0..i { result.counted[i].day != result.counted[j].day }

@@ -1,9 +1,7 @@
 import ./helpers { at, quiet_night }
 import ./units { Kw }
 
-fn fees(night: Night) -> List<Fee> {
-  monthly_fees(night, daily_peaks(night)).map(monthly => monthly.fee)
-}
+fn fees(night: Night) -> List<Fee> { current_fees(night).map(monthly => monthly.fee) }
 
 fn marked_hours(night: Night) -> List<Text> {
   night.hours.filter(hour => step_lines(night).is_reached(night, hour)).map(hour => hour.name())

@@ -32,6 +32,8 @@ fn noon_on(date: Date) -> Moment {
 }
 
 pub fn morning_after(evening: Evening) -> Date {
+  claim result.day_number() == evening.day_number() + 1
+
   evening.plus_days(1) else panic("an Evening is never the last date")
 }
 

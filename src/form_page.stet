@@ -13,7 +13,7 @@ data Line { title: Text, value: Text, unit: Text = "", remark: Text = "" }
 
 pub fn show(edit app: App) {
   night = app.night()
-  fees = bill.monthly_fees(night, bill.daily_peaks(night))
+  fees = bill.current_fees(night)
   lines = app.fields().map(field => line_for(field, app.household, fees))
   selected = ui.list(app.page.name, lines.size, app.selected, takes_focus: false, position => {
     line = lines[position]

@@ -86,7 +86,7 @@ fn show_bill(night: Night) {
     in_kroner(bill.night_cost(night)),
     "{energy} for energy, noon to noon + {bill.added_fee(night)} more in fee",
   )
-  for monthly in bill.monthly_fees(night, bill.daily_peaks(night)) {
+  for monthly in bill.current_fees(night) {
     peaks = monthly.counted.map(reading => reading.peak.text()).join(", ")
     detail =
       "step {night.tariff.step_name(monthly.step)}: peaks {peaks} average {monthly.average()}"

@@ -82,6 +82,12 @@ pub fn Home.switched(self, appliance: Appliance, usage: Usage, is_on: Bool) -> U
 
 // Returns all that goes through the main fuse in an hour.
 pub fn Home.load(self, usage: Usage) -> units.Load {
+  claim result.units
+    == usage.other.units
+      + usage.car.units
+      + (if usage.heater { @heater.power.units } else { 0 })
+      + (if usage.dishwasher { @dishwasher.power.units } else { 0 })
+
   usage.other + usage.car + @power_of(:heater, usage) + @power_of(:dishwasher, usage)
 }
 

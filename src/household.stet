@@ -1,6 +1,7 @@
 // All that the family has entered, which is also what's saved.
 import json { Json }
 import time { Date }
+import ./bill
 import ./calendar { Evening }
 import ./home { Home, Usage }
 import ./night { Hour, Night }
@@ -24,6 +25,20 @@ const first_guess = Usage { other: 1 }
 pub fn Household.new() -> Household { Household { home: Home.typical(), tariff: Tariff.typical() } }
 
 pub fn Household.night(self, evening: Evening) -> Night {
+  claim result.evening == evening and result.home == @home and result.tariff == @tariff
+
+  // The past peaks are those that were entered, with none missing from the night's months.
+  claim every reading in result.past_peaks { @peaks.get(reading.day) == reading.peak }
+  claim every day, peak in @peaks {
+    if result.touches(day.year_month()) { result.past_peaks.has(Reading { day, peak }) }
+  }
+
+  // Each hour has the price and the use that were entered for it.
+  claim every hour in result.hours {
+    hour.price == @prices.get(hour.start)
+      and (if @usage.get(hour.start) is some(entered) { hour.usage == entered })
+  }
+
   clock_hours = calendar.hours_of(evening)
   habits = @habits_before(clock_hours[0].start)
   months = [evening.year_month(), calendar.morning_after(evening).year_month()]
@@ -42,6 +57,14 @@ pub fn Household.night(self, evening: Evening) -> Night {
     } else {
       none
     }),
+  }
+}
+
+pub proof fn no_entered_peak_is_overlooked(household: Household, evening: Evening) {
+  claim if household.night(evening) returns night and bill.current_fees(night) returns fees {
+    every monthly in fees {
+      every day, peak in household.peaks { monthly.allows_for(day, peak.units) }
+    }
   }
 }
 

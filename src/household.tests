@@ -1,4 +1,3 @@
-import ./bill
 import ./drawn
 import ./helpers { at, evening }
 import ./model
@@ -32,7 +31,7 @@ test "the fee for what was entered matches the model's, on any night" (seed: Int
   night = household.night(date)
   hours = model.hours(date)
   expect night.hours.map(hour => night.day_of(hour)) == hours.map(hour => hour.day)
-  expect bill.monthly_fees(night, bill.daily_peaks(night)).map(monthly => monthly.fee)
+  expect bill.current_fees(night).map(monthly => monthly.fee)
     == model.fees(household, hours, model.loads(household, date))
 }
 

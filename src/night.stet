@@ -26,6 +26,10 @@ pub fn Night.day_of(self, hour: Hour) -> Date {
   if hour.is_morning() { @morning() } else { @evening }
 }
 
+pub spec fn Night.touches(self, month: time.YearMonth) -> Bool {
+  month == @evening.year_month() or month == @morning().year_month()
+}
+
 pub fn Night.schedule(self) -> List<Usage> { @hours.map(hour => hour.usage) }
 
 pub fn Night.with_schedule(self, schedule: [Usage]) -> Night {
