@@ -109,14 +109,17 @@ pub spec fn MonthlyFee.allows_for(self, day: time.Date, hundredths: Int) -> Bool
 // Returns the fee for the night's month if it had these peaks, and for the next month too if that
 // begins at midnight.
 fn monthly_fees(night: Night, tonight: DailyPeaks) -> List<MonthlyFee> {
-  own = [
+  readings = readings_with(night, tonight)
+  var months: List<YearMonth> = [night.evening.year_month(), night.morning().year_month()]
+  months.dedup()
+  months.map(month => monthly_fee(night.tariff, readings, month))
+}
+
+fn readings_with(night: Night, tonight: DailyPeaks) -> List<Reading> {
+  night.past_peaks + [
     Reading { day: night.evening, peak: as_peak(tonight.evening) },
     Reading { day: night.morning(), peak: as_peak(tonight.morning) },
   ]
-  readings = night.past_peaks + own
-  var months = own.map(reading => reading.day.year_month())
-  months.dedup()
-  months.map(month => monthly_fee(night.tariff, readings, month))
 }
 
 fn monthly_fee(tariff: Tariff, readings: [Reading], month: YearMonth) -> MonthlyFee {
@@ -134,6 +137,37 @@ fn monthly_fee(tariff: Tariff, readings: [Reading], month: YearMonth) -> Monthly
 
 pub fn total_fee(night: Night, tonight: DailyPeaks) -> Kroner {
   monthly_fees(night, tonight).sum(monthly => monthly.fee)
+}
+
+// The planner's bounds and the step lines both rely on this.
+pub proof fn higher_peaks_never_cost_less(night: Night, low: DailyPeaks, high: DailyPeaks) {
+  require low.evening <= high.evening and low.morning <= high.morning
+
+  claim total_fee(night, low) <= total_fee(night, high)
+
+  less = readings_with(night, low)
+  more = readings_with(night, high)
+  higher_readings_never_cost_less(night.tariff, less, more, night.evening.year_month())
+  higher_readings_never_cost_less(night.tariff, less, more, night.morning().year_month())
+}
+
+proof fn higher_readings_never_cost_less(
+  rates: Tariff,
+  low: [Reading],
+  high: [Reading],
+  month: YearMonth,
+) {
+  require peaks.is_no_higher(low, high)
+  require low.any(reading => reading.is_in(month))
+
+  claim monthly_fee(rates, low, month).fee <= monthly_fee(rates, high, month).fee
+
+  peaks.higher_readings_count_for_more(low, high, month)
+  tariff.using_less_never_costs_more(
+    rates,
+    counted_peaks(low, month).map(reading => reading.peak),
+    counted_peaks(high, month).map(reading => reading.peak),
+  )
 }
 
 // This rounds down, so that it never shows a line that the average hasn't reached.
