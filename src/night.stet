@@ -8,12 +8,15 @@ import ./units { Kw, Load, Price }
 
 pub data Hour { start: Moment, clock: time.Hour, price: Price?, usage: Usage }
 
+// They come from a Map, which can't hold more. The limit shows that a fee can always be worked out.
+pub type PastPeaks = List<Reading> where it.size < 1 << 32
+
 pub data Night {
   evening: Evening,
   hours: List<Hour>,
   home: Home,
   tariff: Tariff,
-  past_peaks: List<Reading>,
+  past_peaks: PastPeaks,
 }
 
 pub fn Hour.is_morning(self) -> Bool { @clock < calendar.noon }
