@@ -25,6 +25,14 @@ pub fn wall_hour(start: Moment) -> WallHour {
   WallHour { start, day: time.date(wall), clock: time.time_of_day(wall).hour }
 }
 
+// Returns a time such as "23:00", or "02:00 winter time" if the clock shows it twice.
+pub fn time_name(start: Moment) -> Text {
+  hour = wall_hour(start)
+  name = "{hour.clock.zero_pad(2)}:00"
+  if hour.clock != 2 or hour.day != last_sunday(hour.day.year, 10) { return name }
+  if is_summer(start) { "{name} summer time" } else { "{name} winter time" }
+}
+
 // Returns the hours from noon on that date to the next noon.
 pub fn hours(evening: Date) -> List<WallHour> {
   List

@@ -1,37 +1,9 @@
-// A Session runs the view with no terminal.
 import json
-import extra/tui
 import ./example
 import ./household
 import ./storage
 import ./helpers { moment }
-
-const up = "\x1b[A"
-const down = "\x1b[B"
-const right = "\x1b[C"
-const left = "\x1b[D"
-const delete = "\x1b[3~"
-const shift_tab = "\x1b[Z"
-const escape = "\x1b"
-const home_key = "\x1b[H"
-const end_key = "\x1b[F"
-
-// The example family's program, on a screen of 80 by 24.
-type Sitting { app: App, session: ui.Session, now: Moment = Moment.epoch() }
-
-fn Sitting.new() -> Sitting {
-  Sitting { app: App.new(example.family(), example.evening), session: ui.Session.new((80, 24)) }
-}
-
-fn Sitting.frame(edit self) -> tui.Frame {
-  @session.render((edit provider) => with ui.View = edit provider { show(edit @app, @now) })
-}
-
-// Returns the text on the screen after these keys are typed.
-fn Sitting.press(edit self, keys: Str) -> Text {
-  @session.send_keys(keys, uses_alt: false)
-  @frame().text()
-}
+import ./sitting { Sitting, delete, down, end_key, escape, home_key, left, right, shift_tab, up }
 
 fn screen_after(keys: Str) -> Text {
   var sitting = Sitting()

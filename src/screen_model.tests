@@ -1,0 +1,184 @@
+// Reads the screen of a drawn household, and compares it with the model's fee.
+import ./drawn { Family }
+import ./home { Usage }
+import ./household { Household }
+import ./model { WallHour }
+import ./sitting { Sitting }
+import ./timers
+import ./units { Kroner, Kw }
+
+const whole_grid = (140, 40)
+
+// The model's view of a night. `idle` has the loads with all three appliances off.
+data Case {
+  household: Household,
+  hours: List<WallHour>,
+  usage: List<Usage>,
+  loads: List<Int>,
+  idle: List<Int>,
+}
+
+fn Case.new(family: Family) -> Case {
+  usage = model.schedule(family.household, family.evening)
+  Case {
+    household: family.household,
+    hours: model.hours(family.evening),
+    loads: model.loads(family.household, family.evening),
+    idle: usage.map(each_hour => each_hour.other.units),
+    usage,
+  }
+}
+
+fn Case.positions(self) -> List<Int> { List.filled_by(@hours.size, at => at) }
+
+fn Case.fee(self, loads: [Int]) -> Kroner { model.fees(@household, @hours, loads).sum(fee => fee) }
+
+fn Case.added_fee(self, loads: [Int]) -> Kroner { @fee(loads) - @fee(@idle) }
+
+// Returns the loads if the appliances only ran in some of their hours.
+fn Case.keeping(self, is_kept: fn(Int) -> Bool) -> List<Int> {
+  @positions().map(at => if is_kept(at) { @loads[at] } else { @idle[at] })
+}
+
+// Returns the loads without the hours that raise the fee by themselves.
+fn Case.staying(self) -> List<Int> {
+  @keeping(at => @added_fee(@keeping(other => other == at)) == 0)
+}
+
+// Returns the loads with one hour at `load`, and the appliances off for the rest of its day.
+fn Case.trying(self, loads: [Int], at: Int, load: Int) -> List<Int> {
+  var tried = @positions()
+    .map(other => if @hours[other].day == @hours[at].day { @idle[other] } else { loads[other] })
+  tried[at] = max(load, @idle[at])
+  tried
+}
+
+// Returns the grid's cells in the line that's some lines below the one with this title.
+fn Case.cells(self, screen: Str, title: Str, below: Int = 0) -> List<Text> {
+  lines = screen.lines()
+  found = lines.find_where(line => line.starts_with(title)) else panic("no such row")
+  chars = lines[found + below].pad_end(whole_grid.0).char_list()
+  @positions()
+    .map(at => Text(chars[10 + at * 5..15 + at * 5].map(char => "{char}").join("").trim()))
+}
+
+// Names the runs of hours that are marked, as the warnings do.
+fn Case.spans(self, is_marked: [Bool]) -> Text {
+  if is_marked.all(marked => marked) { return "all hours" }
+  starts = @positions().filter(at => is_marked[at] and is_marked.get(at - 1) != true)
+  ends = @positions().filter(at => is_marked[at] and is_marked.get(at + 1) != true)
+  List
+    .filled_by(starts.size, run => {
+      "{model.time_name(@hours[starts[run]].start)}–{model.time_name(@hours[ends[run]].start + 1h)}"
+    })
+    .join(", ")
+}
+
+fn screen_of(family: Family, size: (Int, Int) = whole_grid) -> Text {
+  var sitting = Sitting.of(family, size)
+  sitting.press("")
+}
+
+// Whether the screen has these words, even if they run over several lines.
+fn says(screen: Str, words: Str) -> Bool {
+  screen.words().list().join("").contains(words.replace(" ", ""))
+}
+
+test "Step up at is the lowest total that raises the fee" (seed: Int) {
+  family = drawn.family(seed)
+  case = Case(family)
+  staying = case.staying()
+  for at, cell in case.cells(screen_of(family), "Step up at") {
+    if Kw.read(cell) is some(line) {
+      expect case.added_fee(case.trying(staying, at, line.units)) > 0
+      expect case.added_fee(case.trying(staying, at, line.units - 1)) == 0
+    } else {
+      expect cell == "–" and case.added_fee(case.trying(staying, at, 4000)) == 0
+    }
+  }
+}
+
+test "the hours that raise the fee are marked and named, with what they add" (seed: Int) {
+  family = drawn.family(seed)
+  case = Case(family)
+  staying = case.staying()
+  is_marked =
+    case.positions().map(at => case.added_fee(case.trying(staying, at, case.loads[at])) > 0)
+  screen = screen_of(family)
+  expect case.cells(screen, "Step up at", below: 1) == case.positions().map(
+    at => Text(
+      if case.loads[at] > case.household.home.fuse.units {
+        "FUSE"
+      } else if is_marked[at] {
+        "STEP"
+      } else {
+        ""
+      }
+    )
+  )
+
+  // With the appliances off in just those hours, the fee is back where it was.
+  expect case.added_fee(case.keeping(at => not is_marked[at])) == 0
+
+  added = case.added_fee(case.loads)
+  warning = if added > 0 {
+    "Step up: the monthly fee rises by {added} kr because of {case.spans(is_marked)}."
+  } else {
+    "These hours don't raise the monthly fee."
+  }
+
+  expect says(screen, warning)
+
+  // A crowded screen may cut a long list of hours short, but not the amount.
+  expect says(screen_of(family, (80, 24)), warning.cut_text("because").0)
+  expect says(timers.sheet(family.household.night(family.evening)), warning)
+}
+
+test "an appliance's cell has its power, or △ if turning it on would raise the fee" (seed: Int) {
+  family = drawn.family(seed)
+  case = Case(family)
+  house = family.household.home
+  screen = screen_of(family)
+  for (title, full, powers) in [
+    ("Car", house.car.charger.highest, case.usage.map(usage => Kw(usage.car))),
+    (
+      "Hot water",
+      house.heater.power,
+      case.usage.map(usage => power_if(usage.heater, house.heater)),
+    ),
+    (
+      "Dishwasher",
+      house.dishwasher.power,
+      case.usage.map(usage => power_if(usage.dishwasher, house.dishwasher)),
+    ),
+  ] {
+    for at, cell in case.cells(screen, title) {
+      var turned_on = copy case.loads
+      turned_on[at] += full.units
+      is_dearer = case.fee(turned_on) > case.fee(case.loads)
+      expect cell == if powers[at] > 0 { powers[at].text() } else if is_dearer { "△" } else { "·" }
+    }
+  }
+}
+
+fn power_if(is_on: Bool, appliance: home.Switched) -> Kw {
+  if is_on { appliance.power } else { 0 }
+}
+
+test "the screen has each hour's total, the night's bill and each month's fee" (seed: Int) {
+  family = drawn.family(seed)
+  case = Case(family)
+  screen = screen_of(family)
+  expect case.cells(screen, "Hour") == case.hours.map(hour => hour.clock.zero_pad(2))
+  expect case.cells(screen, "Total kW") == case.loads.map(load => Kw.units(load).text())
+
+  // This is in thousandths of an øre.
+  exact = case.positions()
+      .sum(at => case.loads[at] * case.household.prices[case.hours[at].start].units)
+    + case.added_fee(case.loads).units * 1000
+  expect says(screen, "This night {Kroner.units(exact.sign() * ((exact.abs() + 500) / 1000))} kr")
+
+  fee_lines = screen.lines().filter(line => line.contains(" kr  step "))
+  expect fee_lines.map(line => Text(line.words().list()[2]))
+    == model.fees(case.household, case.hours, case.loads).map(fee => fee.text())
+}

@@ -1,0 +1,38 @@
+// Runs the view with no terminal.
+import extra/term_ui as ui
+import extra/tui
+import ./app { App }
+import ./drawn { Family }
+import ./example
+import ./view
+
+pub const up = "\x1b[A"
+pub const down = "\x1b[B"
+pub const right = "\x1b[C"
+pub const left = "\x1b[D"
+pub const delete = "\x1b[3~"
+pub const shift_tab = "\x1b[Z"
+pub const escape = "\x1b"
+pub const home_key = "\x1b[H"
+pub const end_key = "\x1b[F"
+
+pub data Sitting { app: App, session: ui.Session, now: Moment = Moment.epoch() }
+
+// The example family's program, on a screen of 80 by 24.
+pub fn Sitting.new() -> Sitting {
+  Sitting.of(Family { household: example.family(), evening: example.evening }, (80, 24))
+}
+
+pub fn Sitting.of(family: Family, size: (Int, Int)) -> Sitting {
+  Sitting { app: App.new(family.household, family.evening), session: ui.Session.new(size) }
+}
+
+pub fn Sitting.frame(edit self) -> tui.Frame {
+  @session.render((edit provider) => with ui.View = edit provider { view.show(edit @app, @now) })
+}
+
+// Returns the text on the screen after these keys are typed.
+pub fn Sitting.press(edit self, keys: Str) -> Text {
+  @session.send_keys(keys, uses_alt: false)
+  @frame().text()
+}
