@@ -9,6 +9,9 @@ pub data Finding { level: Level, text: Text }
 
 // Returns the findings with the most serious first, so that a small screen still shows those.
 pub fn about(night: Night) -> List<Finding> {
+  // What's said about the car and about the fee is never left out.
+  claim result.has(charge(night)) and result.has(step(night))
+
   all: [Finding?; 6] = [
     fuse(night),
     charge(night),
@@ -26,6 +29,13 @@ fn fuse(night: Night) -> Finding? {
 }
 
 fn charge(night: Night) -> Finding {
+  // A shortfall is stated with its amount, and there's no alarm without one.
+  claim if night.shortfall() > 0 {
+    result.level is :danger and result.text.starts_with("The car is {night.shortfall()} kWh short")
+  } else {
+    result.level is :fine
+  }
+
   need = night.home.car.need
   departure = "{night.home.car.stay.departure.zero_pad(2)}:00"
   if night.shortfall() == 0 {
@@ -44,6 +54,14 @@ fn charger(night: Night) -> Finding? {
 }
 
 fn step(night: Night) -> Finding {
+  // A rise in the fee is stated with its amount, and there's no warning without one.
+  claim if bill.added_fee(night) > 0 {
+    result.level is :caution
+      and result.text.starts_with("Step up: the monthly fee rises by {bill.added_fee(night)} kr")
+  } else {
+    result.level is :fine
+  }
+
   lines = bill.step_lines(night)
   hours = hours_where(night, hour => lines.is_reached(night, hour))
     else return Finding { level: :fine, text: "These hours don't raise the monthly fee." }
@@ -68,6 +86,10 @@ fn prices(night: Night) -> Finding? {
 
 // Names the hours that pass the test, as in "18:00–20:00, 03:00–04:00", if there are any.
 fn hours_where(night: Night, test: fn(Hour) -> Bool) -> Text? {
+  claim (result is not none) == night.hours.any(hour => test(hour))
+
+  if not night.hours.any(hour => test(hour)) { return none }
+
   var spans = List<Text>()
   for run in night.hours.chunks_by(hour => test(hour)) {
     if not test(run[0]) { continue }
@@ -75,5 +97,5 @@ fn hours_where(night: Night, test: fn(Hour) -> Bool) -> Text? {
     spans.push("{run[0].name()}–{calendar.time_name(run[0].start + 1h * run.size)}")
   }
 
-  if spans.is_empty() { none } else { spans.join(", ") }
+  spans.join(", ")
 }

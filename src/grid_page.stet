@@ -12,6 +12,9 @@ import ./palette
 import ./units { in_kroner }
 
 pub fn show(edit app: App) {
+  // Every finding about the night that's shown goes on the screen.
+  claim every finding in findings.about((old app).shown_night()) { ui.text(finding.text) called }
+
   night = app.shown_night()
   ui.canvas(
     height: :fixed(grid.height),

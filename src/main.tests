@@ -127,3 +127,17 @@ test "an accepted plan's timers are printed at the end, and again on request" wi
     expect program.terminal_output().replace("\r", "").ends_with(sheet)
   })
 }
+
+test "a plan that falls short says so on the screen, at the end and on request" with scenarios {
+  on_machine(() => {
+    program = start()
+    shortfall = "The car is 46.4 kWh short at 07:00: it gets 103.6 of 150.0 kWh."
+    press(program, "9 9 9 9 9 9 9 9 9 9 9 9 9 9\r\t\t150\rp", shortfall)
+    program.type_text("\rq")
+    expect program.wait_for_exit(10s) == 0
+
+    sheet = run_command("--timers --night 2027-01-08").stdout
+    expect sheet.lines().has(shortfall)
+    expect program.terminal_output().replace("\r", "").ends_with(sheet)
+  })
+}

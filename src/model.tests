@@ -56,6 +56,26 @@ pub fn loads(household: Household, evening: Date) -> List<Int> {
   schedule(household, evening).map(usage => load(household.home, usage))
 }
 
+// Whether the car is there for this hour.
+pub fn is_plugged_in(house: Home, hour: WallHour) -> Bool {
+  stay = house.car.stay
+  if stay.arrival >= 12 {
+    hour.clock >= stay.arrival or hour.clock < stay.departure
+  } else {
+    stay.arrival <= hour.clock < stay.departure
+  }
+}
+
+// Returns what the car gets while it's there.
+pub fn charged(house: Home, night: [WallHour], usage: [Usage]) -> Int {
+  var total = 0
+  for at, hour in night {
+    if is_plugged_in(house, hour) { total += usage[at].car.units }
+  }
+
+  total
+}
+
 // Returns the fee for each month that the hours touch, if they had these loads.
 pub fn fees(household: Household, night: [WallHour], night_loads: [Int]) -> List<Kroner> {
   var peak_by_day = Map<Date, Int>()

@@ -4,6 +4,7 @@ import ./home { Usage }
 import ./household { Household }
 import ./model { WallHour }
 import ./sitting { Sitting }
+import ./tariff
 import ./timers
 import ./units { Kroner, Kw }
 
@@ -181,4 +182,46 @@ test "the screen has each hour's total, the night's bill and each month's fee" (
   fee_lines = screen.lines().filter(line => line.contains(" kr  step "))
   expect fee_lines.map(line => Text(line.words().list()[2]))
     == model.fees(case.household, case.hours, case.loads).map(fee => fee.text())
+}
+
+// Returns what should be said of the car, if the night had this schedule.
+fn Case.car_finding(self, usage: [Usage]) -> Text {
+  car = @household.home.car
+  departure = "{car.stay.departure.zero_pad(2)}:00"
+  charged = Kw.units(model.charged(@household.home, @hours, usage))
+  if charged >= car.need { return "The car has its {car.need} kWh by {departure}." }
+  "The car is {car.need - charged} kWh short at {departure}: it gets {charged} of {car.need} kWh."
+}
+
+test "the shortfall is stated for the grid, for a plan, and on the sheet once that's accepted" (
+  seed: Int,
+) {
+  var family = drawn.family(seed)
+  family.household.home.heater.is_continuous = true  // Moving both is slow, and tested elsewhere.
+  case = Case(family)
+  var sitting = Sitting.of(family, (80, 24))
+  expect says(sitting.press(""), case.car_finding(case.usage))
+
+  screen = sitting.press("p")
+  plan = sitting.app.proposal.map(proposal => proposal.plan) else copy case.usage
+  expect says(screen, case.car_finding(plan))
+  expect says(sitting.press("\r"), case.car_finding(plan))
+  expect model.schedule(sitting.app.household, family.evening) == plan
+  expect timers.sheet(sitting.app.night()).lines().has(case.car_finding(plan))
+}
+
+test "the shortfall and the step up are still seen when every warning needs several lines" {
+  var family = drawn.family(0)
+  family.household.tariff = tariff.Tariff.typical()
+  family.household.home = home.Home.typical()
+  family.household.home.car.stay.arrival = 5
+  family.household.home.car.need = 200
+  for hour in model.hours(family.evening) {
+    family.household.usage[hour.start] = Usage { car: if hour.clock % 2 == 0 { 99 } else { 0 } }
+    if hour.clock % 2 == 0 { _ = family.household.prices.swap_remove(hour.start) }
+  }
+
+  screen = screen_of(family, (80, 24))
+  expect says(screen, "The car is 101.0 kWh short at 07:00: it gets 99.0 of 200.0 kWh.")
+  expect says(screen, "Over the 14.4 kW main fuse") and says(screen, "the monthly fee rises by")
 }

@@ -8,6 +8,10 @@ import ./units { Power, in_kroner }
 
 // Returns the page that the family takes around the house.
 pub fn sheet(night: Night) -> Text {
+  // It has every finding, and so states any shortfall.
+  claim every finding in findings.about(night) { result.contains(finding.text) }
+  claim if night.shortfall() > 0 { result.contains("The car is {night.shortfall()} kWh short") }
+
   var lines: List<Text> = ["Timer settings, {calendar.night_name(night.evening)}", ""]
   for appliance in Appliance.all {
     for row, setting in settings(night, appliance) {
