@@ -1,4 +1,6 @@
+import ./drawn
 import ./helpers { at, quiet_night }
+import ./model
 import ./units { Kw }
 
 test "the sheet has every timer, and any shortfall" {
@@ -52,4 +54,57 @@ test "someone who follows the printed timers runs just what the grid has" (level
 
     expect power == hour.usage.car
   }
+}
+
+// Returns the settings that a sheet lists under a title.
+fn printed_for(page: Str, title: Str) -> List<Text> {
+  var found = List<Text>(), heading = ""
+  for line in page.lines()[2..] {
+    if line.is_empty() { break }
+    if not line.starts_with(" ") { heading = line[..14].trim() }
+    if heading == title { found.push(line[14..]) }
+  }
+
+  found
+}
+
+const weekdays = ["Thu", "Fri", "Sat", "Sun", "Mon", "Tue", "Wed"]  // From 1 January 1970.
+
+// Returns the power in each hour, for someone who goes down the list with a clock. For "on" alone,
+// that's `rating`.
+fn follow(lines: [Text], starts: [Moment], rating: Kw) -> List<Kw> {
+  var powers = List<Kw>(), power: Kw = 0, next = 0
+  for start in starts {
+    when = "{weekdays[model.wall_hour(start).day.day_number() % 7]} {model.time_name(start)}  "
+    if lines.get(next) is some(line) and line.strip_prefix(when) is some(what) {
+      next += 1
+      power = match what.words().list() {
+        ["off"] if power > 0 => 0
+        ["on"] if power == 0 => rating
+        ["on", "at", number, "kW"] if power == 0 => Kw.read(number) else panic("no power")
+        ["change", "to", number, "kW"] if power > 0 => Kw.read(number) else panic("no power")
+        else => panic("{line} makes no sense at {power} kW")
+      }
+    }
+
+    powers.push(power)
+  }
+
+  expect if next == 0 { lines == ["stays off"] } else { next == lines.size }
+  powers
+}
+
+test "the sheet runs each appliance just as it was entered, on any night" (seed: Int) {
+  drawn.Family { household, evening } = drawn.family(seed)
+  page = sheet(household.night(evening))
+  hours = model.hours(evening)
+
+  // In the hour after the grid, everything is off.
+  starts = hours.map(hour => hour.start) + [hours[hours.size - 1].start + 1h]
+  entered = model.schedule(household, evening) + [home.Usage {}]
+  expect follow(printed_for(page, "Car"), starts, 0) == entered.map(usage => Kw(usage.car))
+  expect follow(printed_for(page, "Water heater"), starts, 1).map(power => power > 0)
+    == entered.map(usage => usage.heater)
+  expect follow(printed_for(page, "Dishwasher"), starts, 1).map(power => power > 0)
+    == entered.map(usage => usage.dishwasher)
 }
