@@ -1,148 +1,224 @@
-// Compares the planner with trying every schedule, in a tiny home whose night has four hours. The
-// model counts in tenths of a kW and tenths of an øre, and calls none of the program's rules.
-import ./helpers { at, quiet_night }
+// Compares the planner with the rules in NOTES.md, written out again here. The model counts in
+// tenths of a kW and thousandths of an øre, and calls none of the program's rules.
+import random { Rng }
+import time
+import ./drawn { Family, one_of }
 import ./home { Car, Charger, Home, Stay, Switched, Usage }
-import ./night { Night }
+import ./household { Household }
+import ./model { WallHour }
 import ./planner
 import ./tariff { Step, Tariff }
 import ./units { Kroner, Kw, MeteredKw, Ore }
 
-type Few = Int where 0 <= it <= 2
-type Several = Int where 0 <= it <= 9
-
-data Slot { price: Several, other: Few, heater: Bool, dishwasher: Bool }
-
+// A night to be planned. `open` has the positions of the hours that a plan may rearrange.
 data World {
-  slots: [Slot; 4],  // From 22:00 to 02:00.
-  past: [Several; 3],
-  is_month_end: Bool,
-  fuse: Several,
-  need: Several,
-  step_cost: Several,
-  lowest: Few,
-  spread: Few,
-  is_continuous: [Bool; 3],  // The car, the water heater and the dishwasher.
+  family: Family,
+  now: Moment,
+  hours: List<WallHour>,
+  entered: List<Usage>,
+  open: List<Int>,
 }
 
-data Pick { car: Int, heater: Bool, dishwasher: Bool }
+fn World.new(take family: Family, now: Moment) -> World {
+  hours = model.hours(family.evening)
+  stay = List
+    .filled_by(hours.size, at => at)
+    .filter(at => model.is_plugged_in(family.household.home, hours[at]))
+  is_over = stay.all(at => hours[at].start + 1h <= now)
+  open = stay.filter(at => is_over or hours[at].start >= now)
+  entered = model.schedule(family.household, family.evening)
+  World { family, now, hours, entered, open }
+}
 
-fn night_of(world: World) -> Night {
-  var night = quiet_night(
-    if world.is_month_end { "2027-01-31" } else { "2027-01-08" },
-    world.past.map(tenths => MeteredKw.units(tenths * 10)),
-  )
-  night.hours = copy night.hours[at(22)..at(2)]
-  for position, slot in world.slots {
-    night.hours[position].price = Ore(slot.price * 10 - 20)
-    night.hours[position].usage = Usage {
-      other: Kw.units(slot.other),
-      heater: slot.heater,
-      dishwasher: slot.dishwasher,
+fn World.house(self) -> Home { @family.household.home }
+
+fn World.price(self, at: Int) -> Ore? {
+  @family.household.prices.get(@hours[at].start).map(price => Ore(price))
+}
+
+fn World.propose(self) -> List<Usage> {
+  planner.propose(@family.household.night(@family.evening), @now)
+}
+
+// Returns what was entered, less any charging for which the car isn't there.
+fn World.kept(self) -> List<Usage> {
+  List.filled_by(@hours.size, at => Usage {
+    ..@entered[at],
+    car: if model.is_plugged_in(@house(), @hours[at]) { @entered[at].car } else { 0 },
+  })
+}
+
+// Returns every way to spend an open hour without the car, whether or not the fuse allows it.
+fn World.switchings(self, at: Int) -> List<Usage> {
+  entered = @entered[at]
+  [(false, false), (false, true), (true, false), (true, true)]
+    .map(((heater, dishwasher)) => Usage { other: entered.other, heater, dishwasher })
+    .filter(
+      usage => (usage.heater == entered.heater or not @house().heater.is_continuous)
+        and (usage.dishwasher == entered.dishwasher or not @house().dishwasher.is_continuous)
+    )
+}
+
+fn World.is_allowed(self, plan: [Usage]) -> Bool {
+  car = @house().car
+  kept = @kept()
+  for at, usage in plan {
+    fits = if @open.has(at) {
+      @switchings(at).has(Usage { ..usage, car: 0 })
+        and (usage.car == 0 or car.charger.lowest <= usage.car <= car.charger.highest)
+    } else {
+      usage == kept[at]
     }
+
+    if not fits or model.load(@house(), usage) > @house().fuse.units { return false }
   }
 
-  night.tariff = Tariff {
-    steps: List.filled_by(4, step => Step {
-      from: MeteredKw.units(step * 20),
-      fee: Kroner.units(step * world.step_cost),
-    }),
+  // A run that's under way as the open hours begin is the one run that a continuous car may have.
+  runs = @open.count(at => plan[at].car > 0 and (at == 0 or plan[at - 1].car == 0))
+    + (if @open.first() is some(first) and first > 0 and plan[first - 1].car > 0 { 1 } else { 0 })
+  added = @open.sum(at => plan[at].car.units)
+  still_needed = max(car.need.units - (model.charged(@house(), @hours, plan) - added), 0)
+  plan.count(usage => usage.heater) == @entered.count(usage => usage.heater)
+    and plan.count(usage => usage.dishwasher) == @entered.count(usage => usage.dishwasher)
+    and (runs <= 1 or not car.is_continuous)
+    and added < still_needed + car.charger.lowest.units
+}
+
+// Plans are compared by these in turn.
+data Outcome { shortfall: Int, bill: Int, moved: Int, higher_peak: Int, lower_peak: Int }
+Outcome is Ordered
+
+fn World.outcome(self, plan: [Usage]) -> Outcome {
+  loads = plan.map(usage => model.load(@house(), usage))
+  var bill = model.fees(@family.household, @hours, loads).sum(fee => fee.units * 1000)
+  var moved = 0, evening = 0, morning = 0
+  for at, load in loads {
+    bill += load * (@price(at) else 0).units
+    if plan[at].heater and not @entered[at].heater { moved += 1 }
+    if plan[at].dishwasher and not @entered[at].dishwasher { moved += 1 }
+    if @hours[at].clock >= 12 { evening = max(evening, load) } else { morning = max(morning, load) }
   }
 
-  night.home = Home {
-    fuse: Kw.units(world.fuse + 3),
-    car: Car {
-      charger: Charger {
-        lowest: Kw.units(world.lowest + 1),
-        highest: Kw.units(world.lowest + 1 + world.spread),
-      },
-      stay: Stay { arrival: 22, departure: 2 },
-      need: Kw.units(world.need),
-      is_continuous: world.is_continuous[0],
+  Outcome {
+    shortfall: max(@house().car.need.units - model.charged(@house(), @hours, plan), 0),
+    bill,
+    moved,
+    higher_peak: max(evening, morning),
+    lower_peak: min(evening, morning),
+  }
+}
+
+fn World.every_schedule(self) -> List<List<Usage>> {
+  charger = @house().car.charger
+  powers = [0] + List.filled_by(
+    (charger.highest - charger.lowest).units + 1,
+    above => charger.lowest.units + above,
+  )
+  var found: List<List<Usage>> = [@kept()]
+
+  // What's allowed with the car is allowed without it, so the other appliances are sifted first.
+  for at in @open {
+    found = found.flat_map(plan => @switchings(at).map(usage => replaced(plan, at, usage)))
+  }
+
+  found.retain(plan => @is_allowed(plan))
+  for at in @open {
+    found = found.flat_map(plan => powers.map(power => replaced(plan, at, Usage {
+      ..plan[at],
+      car: Kw.units(power),
+    })))
+  }
+
+  found.filter(plan => @is_allowed(plan))
+}
+
+fn replaced(plan: [Usage], at: Int, usage: Usage) -> List<Usage> {
+  var changed = copy plan
+  changed[at] = usage
+  changed
+}
+
+// A home so small, and with so few open hours, that every schedule can be tried. It has few
+// different prices, so that plans often tie.
+fn tiny_world(edit rng: Rng) -> World {
+  evening = drawn.evening(edit rng)
+  step_cost = rng.below(10)
+  var household = Household {
+    home: tiny_home(edit rng),
+    tariff: Tariff {
+      steps: List.filled_by(5, step => Step {
+        from: MeteredKw.units(step * 15),
+        fee: Kroner.units(step * step_cost),
+      }),
     },
-    heater: Switched { power: 0.2, is_continuous: world.is_continuous[1] },
-    dishwasher: Switched { power: 0.1, is_continuous: world.is_continuous[2] },
   }
 
-  night
-}
+  for _ in 0..rng.below(5) {
+    household.peaks[drawn.shifted(evening, rng.between(-3, 2))] = MeteredKw.units(rng.below(90))
+  }
 
-fn load(slot: Slot, pick: Pick) -> Int {
-  slot.other + pick.car + (if pick.heater { 2 } else { 0 }) + (if pick.dishwasher { 1 } else { 0 })
-}
+  prices = rng.between(1, 9)
+  for hour in model.hours(evening) {
+    busy = if model.is_plugged_in(household.home, hour) { 0.35 } else { 0.05 }
+    if rng.chance(0.99) {
+      household.prices[hour.start] =
+        Ore(rng.below(prices) * 10 - one_of(edit rng, [0, 20]) * (prices / 5))
+    }
 
-fn picks_for(world: World, slot: Slot) -> List<Pick> {
-  var picks = List<Pick>()
-  for car in 0..=world.lowest + 1 + world.spread {
-    for heater in [false, true] {
-      for dishwasher in [false, true] { picks.push(Pick { car, heater, dishwasher }) }
+    household.usage[hour.start] = Usage {
+      other: Kw.units(rng.below(3)),
+      car: Kw.units(if rng.chance(busy) { rng.between(1, 3) } else { 0 }),
+      heater: rng.chance(busy),
+      dishwasher: rng.chance(busy),
     }
   }
 
-  picks.filter(
-    pick => (pick.car == 0 or pick.car > world.lowest)
-      and load(slot, pick) <= world.fuse + 3
-      and (pick.heater == slot.heater or not world.is_continuous[1])
-      and (pick.dishwasher == slot.dishwasher or not world.is_continuous[2])
-  )
-}
-
-fn is_allowed(world: World, picks: [Pick; 4]) -> Bool {
-  starts = [0, 1, 2, 3].count(i => picks[i].car > 0 and (i == 0 or picks[i - 1].car == 0))
-  picks.count(pick => pick.heater) == world.slots.count(slot => slot.heater)
-    and picks.count(pick => pick.dishwasher) == world.slots.count(slot => slot.dishwasher)
-    and picks.sum(pick => pick.car) <= world.need + world.lowest
-    and (starts <= 1 or not world.is_continuous[0])
-}
-
-fn every_schedule(world: World) -> List<[Pick; 4]> {
-  options = world.slots.map(slot => picks_for(world, slot))
-  var found = List<[Pick; 4]>()
-  for a in options[0] {
-    for b in options[1] {
-      for c in options[2] {
-        for d in options[3] {
-          if is_allowed(world, [a, b, c, d]) { found.push([a, b, c, d]) }
-        }
-      }
-    }
+  loop {
+    world = World(Family { household, evening }, some_time(edit rng, evening))
+    if world.open.size <= 5 and (world.open.size >= 3 or rng.chance(0.1)) { return world }
   }
-
-  found
 }
 
-// Returns the shortfall and the bill.
-fn outcome(world: World, picks: [Pick; 4]) -> (Int, Int) {
-  var loads = [0; 4], bill = 0
-  for position, slot in world.slots {
-    loads[position] = load(slot, picks[position])
-    bill += loads[position] * (slot.price * 10 - 20)
+fn tiny_home(edit rng: Rng) -> Home {
+  lowest = rng.between(1, 3)
+  departure = one_of(edit rng, [0, 1, 2, 2, 3, 3, 4, 4, 5, 11])
+  Home {
+    fuse: Kw.units(one_of(edit rng, [3, rng.between(4, 12), rng.between(4, 12)])),
+    car: Car {
+      charger: Charger { lowest: Kw.units(lowest), highest: Kw.units(lowest + rng.below(3)) },
+      stay: Stay { arrival: (24 + departure - rng.between(1, 8)) % 24, departure },
+      need: Kw.units(rng.below(14)),
+      is_continuous: rng.chance(0.5),
+    },
+    heater: Switched { power: 0.2, is_continuous: rng.chance(0.3) },
+    dishwasher: Switched { power: 0.1, is_continuous: rng.chance(0.3) },
   }
-
-  morning = max(loads[2], loads[3])
-  var january: [Int; 5] = [world.past[0], world.past[1], world.past[2], max(loads[0], loads[1]), 0]
-  if world.is_month_end { bill += fee(world, morning) } else { january[4] = morning }
-  january.sort()
-  bill += fee(world, january[2..].sum() / 3)
-  (max(world.need - picks.sum(pick => pick.car), 0), bill)
 }
 
-fn fee(world: World, average: Int) -> Int { min(average / 2, 3) * world.step_cost * 10 }
+// Returns a time before, during or after the night, often on the hour or just beside it.
+fn some_time(edit rng: Rng, evening: time.Date) -> Moment {
+  evening.start_of_day() + 1h * rng.between(9, 36) + 1ms * one_of(edit rng, [-1, 0, 1, 1_800_000])
+}
 
-test "no schedule charges the car more fully than the plan, or as fully for less" (world: World) {
+test "no schedule is better than the plan, whenever and on whichever night it's made" (seed: Int) {
   set_time_limit(120s)
-  schedules = every_schedule(world)
-  plan = planner.propose(night_of(world), Moment.epoch()) catch _ {
-    expect schedules.is_empty()
+  var rng = random.new(seed)
+  for _ in 0..10 { expect_the_best(tiny_world(edit rng)) }
+}
+
+fn expect_the_best(world: World) {
+  if world.open.first_where(at => world.price(at) is none) is some(unpriced) {
+    expect world.propose() fails :no_price(hour) and hour.start == world.hours[unpriced].start
     return
   }
 
-  picks = plan.map(usage => Pick {
-    car: usage.car.units,
-    heater: usage.heater,
-    dishwasher: usage.dishwasher,
-  })
+  best = world.every_schedule().map(schedule => world.outcome(schedule)).min()
+  if best is none {
+    expect world.propose() fails :over_fuse(_) | :no_room
+    return
+  }
 
-  proposed = [picks[0], picks[1], picks[2], picks[3]]
-  expect schedules.has(proposed)
-  expect schedules.map(schedule => outcome(world, schedule)).min() == outcome(world, proposed)
+  plan = world.propose()
+  expect world.is_allowed(plan)
+  expect world.outcome(plan) == best
 }
