@@ -222,3 +222,90 @@ fn expect_the_best(world: World) {
   expect world.is_allowed(plan)
   expect world.outcome(plan) == best
 }
+
+// The hours that the water heater and the dishwasher have had, and the car's runs so far.
+data Progress { heater: Int, dishwasher: Int, runs: Int, is_charging: Bool }
+
+// Returns the most that any schedule could give the car, whatever it cost, or none if there's no
+// schedule. Of those that have made the same progress, only the fullest needs to be followed.
+fn World.most_charge(self) -> Int? {
+  kept = @kept()
+  car = @house().car
+  var fullest =
+    Map.of_pairs([(Progress { heater: 0, dishwasher: 0, runs: 0, is_charging: false }, 0)])
+  for at in 0..@hours.size {
+    var next = Map<Progress, Int>()
+    for usage in if @open.has(at) { @with_and_without_car(at) } else { [kept[at]] } {
+      if model.load(@house(), usage) > @house().fuse.units { continue }
+      for so_far, charge in fullest {
+        is_charging = usage.car > 0
+        runs = if at < (@open.first() else at + 1) {
+          one_if(is_charging)
+        } else {
+          so_far.runs + one_if(is_charging and not so_far.is_charging)
+        }
+
+        if car.is_continuous and runs > 1 { continue }
+        progress = Progress {
+          heater: so_far.heater + one_if(usage.heater),
+          dishwasher: so_far.dishwasher + one_if(usage.dishwasher),
+          runs: min(runs, 1),
+          is_charging,
+        }
+
+        next[progress] = max(next.get(progress) else 0, charge + usage.car.units)
+      }
+    }
+
+    fullest = next
+  }
+
+  fullest
+    .filter_map((progress, charge) => {
+      is_complete = progress.heater == @entered.count(usage => usage.heater)
+        and progress.dishwasher == @entered.count(usage => usage.dishwasher)
+      if is_complete { charge } else { none }
+    })
+    .max()
+}
+
+// Returns each switching, and the same with the car taking all that the fuse has left.
+fn World.with_and_without_car(self, at: Int) -> List<Usage> {
+  charger = @house().car.charger
+  @switchings(at) + @switchings(at).filter_map(usage => {
+    power = min(@house().fuse - Kw.units(model.load(@house(), usage)), charger.highest)
+    if power >= charger.lowest { Usage { ..usage, car: power } } else { none }
+  })
+}
+
+fn one_if(condition: Bool) -> Int {
+  if condition { 1 } else { 0 }
+}
+
+test "on a whole night in an ordinary home, a plan is only short if every schedule is" (seed: Int) {
+  set_time_limit(120s)
+  family = drawn.family(seed)
+  var rng = random.stream(seed, 1)
+  world = World(family, some_time(edit rng, family.evening))
+  most = world.most_charge() else {
+    expect world.propose() fails :over_fuse(_) | :no_room
+    return
+  }
+
+  plan = world.propose()
+  expect world.is_allowed(plan)
+  expect world.outcome(plan).shortfall == max(world.house().car.need.units - most, 0)
+
+  // A family whose own hours keep the rules is never offered worse ones.
+  if world.is_allowed(world.kept()) { expect world.outcome(plan) <= world.outcome(world.kept()) }
+
+  // Nor does it help to move a little of the charge from one hour to another.
+  for from in world.open.filter(at => plan[at].car > 0) {
+    for to in world.open {
+      var nudged = copy plan
+      nudged[from].car -= 0.1
+      nudged[to].car += 0.1
+      if world.is_allowed(nudged) { expect world.outcome(plan) <= world.outcome(nudged) }
+    }
+  }
+}
