@@ -8,7 +8,20 @@ pub data Window { start: Size, end: Size } where start <= end
 // Returns the hours when the car is plugged in, less those that have begun. A night that's over is
 // planned whole, to show what could have been done.
 pub fn open_hours(night: Night, now: Moment) -> Window {
+  // It ends when the car leaves.
   claim result.end <= night.hours.size
+  claim every hour in night.hours[..result.end] { not has_left(night, hour) }
+  claim if night.hours.get(result.end) is some(hour) { has_left(night, hour) }
+
+  // It begins with the first hour that can be used.
+  claim every at in 0..result.end {
+    if at <= result.start {
+      (at == result.start)
+        == (night.is_plugged_in(night.hours[at])
+          and (night.hours[at].start >= now
+            or night.hours[..result.end].all(hour => hour.start + 1h <= now)))
+    }
+  }
 
   departure = night.home.car.stay.departure
   end = night.hours.find_where(hour => not comes_before(hour.clock, departure))
@@ -18,6 +31,10 @@ pub fn open_hours(night: Night, now: Moment) -> Window {
     hour => night.is_plugged_in(hour) and (is_over or hour.start >= now)
   )
   Window { start: start else end, end }
+}
+
+spec fn has_left(night: Night, hour: Hour) -> Bool {
+  night.home.car.stay.departure <= hour.clock < 12
 }
 
 // Whether the car is already charging as the window opens.

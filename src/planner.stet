@@ -50,6 +50,29 @@ pub fn propose(night: Night, now: Moment) -> List<Usage> {
     }
   }
 
+  // A continuous car is never paused and then started again in an hour that's planned.
+  claim if succeeds and night.home.car.is_continuous {
+    every pause in open_hours(night, now).start..open_hours(night, now).end {
+      if pause > 0 and result[pause - 1].car > 0 and result[pause].car == 0 {
+        every later in pause..open_hours(night, now).end { result[later].car == 0 }
+      }
+    }
+  }
+
+  // The water heater and the dishwasher get all their hours, and other use stays as it was.
+  claim if succeeds {
+    result.count(usage => usage.heater) == night.hours.count(hour => hour.usage.heater)
+      and result.count(usage => usage.dishwasher)
+        == night.hours.count(hour => hour.usage.dishwasher)
+      and every at, hour in night.hours { result[at].other == hour.usage.other }
+  }
+
+  // A missing price is given as the reason just when an open hour has none.
+  claim (fails Refusal.no_price(_))
+    == any at in open_hours(night, now).start..open_hours(night, now).end {
+      night.hours[at].price is none
+    }
+
   window = open_hours(night, now)
   if night.hours[window.start..window.end].first_where(hour => hour.price is none) is some(hour) {
     fail Refusal.no_price(hour)
@@ -66,6 +89,14 @@ pub fn propose(night: Night, now: Moment) -> List<Usage> {
 }
 
 fn without_movable(night: Night, window: Window) -> Night {
+  // No plan can use less in any hour, so an overload here rules them all out.
+  claim result.hours.size == night.hours.size and result.home == night.home
+  claim every plan: List<Usage> {
+    if keeps_the_rules(night, window, plan) {
+      every hour in result.hours { not result.is_over_fuse(hour) }
+    }
+  }
+
   var fixed = night.hours.map(hour => plan_rules.outside_window(night, hour))
   for edit usage in fixed[window.start..window.end] {
     usage.car = 0

@@ -1,6 +1,7 @@
 import json
 import ./example
 import ./household
+import ./plan_rules
 import ./storage
 import ./helpers { moment }
 import ./sitting { Sitting, delete, down, end_key, escape, home_key, left, right, shift_tab, up }
@@ -164,4 +165,38 @@ test "no keys break the program, or leave entries that can't be read back" (choi
 
   entered = sitting.app.household
   expect json.decode_saved<household.Household>(storage.file_text(entered)) == entered
+}
+
+type Move = key(u8) | plan | enter | wait(u8)
+type Moves = List<Move> where it.size <= 40
+
+test "a plan on the screen always fits the entries, and is never accepted over a begun hour" (
+  moves: Moves,
+) {
+  var sitting = Sitting()
+  sitting.now = moment("2026-01-14T20:00:00+01:00")
+  departure = moment("2026-01-15T07:00:00+01:00")
+  keys = all_keys.filter(key => key is not "[" | "]" | "\t" and key != shift_tab and key != "p\r")
+  for move in moves {
+    before = copy sitting.app
+    match move {
+      :key(choice) => _ = sitting.press(keys[choice % keys.size])
+      :plan => _ = sitting.press("p")
+      :enter => _ = sitting.press("\r")
+      :wait(minutes) => sitting.now = min(sitting.now + 1m * Int(minutes), departure - 1s)
+    }
+
+    night = sitting.app.night()
+    if sitting.app.proposal is some(proposal) {
+      expect plan_rules.keeps_the_rules(night, proposal.window, proposal.plan)
+    }
+
+    if before.proposal is not none {
+      for position, hour in before.night().hours {
+        if hour.start < sitting.now and night.is_plugged_in(hour) {
+          expect night.hours[position] == hour
+        }
+      }
+    }
+  }
 }
