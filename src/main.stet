@@ -12,7 +12,7 @@ import ./calendar { Evening }
 import ./example
 import ./household { Household }
 import ./palette
-import ./storage { ChangedElsewhere }
+import ./storage { ChangedElsewhere, Saved }
 import ./timers
 import ./view
 
@@ -34,7 +34,7 @@ type Failure { message: LogLine }
 
 type State {
   app: App,
-  saved: Household?,  // What the file holds. This is none for the example, which has no file.
+  saved: Saved?,  // This is none for the example, which has no file.
   save_error: Text? = none,
   was_reloaded: Bool = false,
 }
@@ -53,16 +53,16 @@ fn open(options: Options, path: Path) -> State {
   evening = options.night
     else calendar.coming_night(Clock.now(), household.home.car.stay.departure)
     else fail Failure { message: "the computer's clock is wrong, so choose a date with --night" }
-  State { app: App.new(household, evening), saved: household }
+  State { app: App.new(household, evening), saved: Saved { household } }
 }
 
-fn State.has_changes(self) -> Bool { @saved is some(saved) and saved != @app.household }
+fn State.has_changes(self) -> Bool {
+  @saved is some(saved) and not saved.surely_has(@app.household)
+}
 
 fn State.save(edit self, path: Path) {
-  if @saved is some(before) and @has_changes() {
-    storage.save(path, before, @app.household)
-    @saved = @app.household
-  }
+  if not @has_changes() { return }
+  if edit @saved is some(saved) { saved.update(path, @app.household) }
 }
 
 fn State.save_or_print(edit self, path: Path) {
@@ -96,7 +96,11 @@ fn State.autosave(edit self, path: Path) {
 }
 
 fn State.reload(edit self, found: Household) {
-  self = State { app: App.new(found, @app.evening), saved: found, was_reloaded: true }
+  self = State {
+    app: App.new(found, @app.evening),
+    saved: Saved { household: found },
+    was_reloaded: true,
+  }
 }
 
 // Takes over the terminal, runs the view until it ends, and then puts the terminal back.

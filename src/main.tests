@@ -33,7 +33,7 @@ fn saved_prices() -> List<Price> {
 }
 
 test "entries are there in the next run, however the program ended" with scenarios {
-  way = each("q", "Ctrl-C", "SIGTERM", "SIGKILL")
+  way = each("q", "Ctrl-C", "SIGTERM", "SIGHUP", "SIGKILL")
   on_machine(() => {
     program = start()
     press(program, "777\r", "Price at Fri 18:00")
@@ -41,6 +41,7 @@ test "entries are there in the next run, however the program ended" with scenari
       "q" => program.type_text("q")
       "Ctrl-C" => program.type_text("\x03")
       "SIGTERM" => program.signal(:term)
+      "SIGHUP" => program.signal(:hup)
       else => {
         _ = tasks.sleep(1s)
         program.signal(:kill)
@@ -51,6 +52,7 @@ test "entries are there in the next run, however the program ended" with scenari
       "q" => 0
       "Ctrl-C" => 130
       "SIGTERM" => 143
+      "SIGHUP" => 129
       else => 137
     }
 
@@ -95,6 +97,24 @@ test "a save that fails is shown and tried again, and at the end the entries are
     output = program.terminal_output()
     printed = output[output.find_or_end('{')..(output.find_last('}') else 0) + 1]
     expect json.decode_saved<Household>(printed).prices.values() == [111, 222.5]
+  })
+}
+
+// A save can fail after its file is in place, when the folder is synced.
+test "whichever step of a save fails, the next change is kept too" with scenarios {
+  failing_step = each(0..8)
+  (keys, prices) = each(("\x1b[D\x7f", List<Price>()), ("222\r", [111, 222]))
+  on_machine(() => {
+    write_file("underpeak.json", storage.file_text(Household.new()))
+    program = start()
+    main_host().edit_disk(disk => disk.failing_changes = [failing_step])
+    press(program, "111\r", "Price at Fri 18:00")
+    _ = becomes_true(1s, () => screen(program).contains("Not saved"))
+
+    program.type_text(keys)
+    _ = tasks.sleep(1s)
+    expect saved_prices() == prices
+    expect not screen(program).contains("Not saved") and not screen(program).contains("elsewhere")
   })
 }
 

@@ -18,16 +18,29 @@ pub fn load(path: Path) -> Household? {
   json.decode_saved<Household>(contents)
 }
 
-// Saves the household, as long as the file still holds the one that it was changed from.
-pub fn save(path: Path, before: Household, after: Household) {
+// What a file holds, as far as this copy of the program knows. A save that seemed to fail may have
+// got through, and then the file has `unconfirmed`.
+pub data Saved { household: Household, unconfirmed: Household? = none }
+
+pub fn Saved.surely_has(self, household: Household) -> Bool {
+  @unconfirmed is none and @household == household
+}
+
+// Saves the household, unless something else has changed the file.
+pub fn Saved.update(edit self, path: Path, changed: Household) {
   io.update(path, wait: 2s, contents => {
     if contents is some(bytes) {
       found = json.decode_saved<Household>(bytes)
+      if found != @household and found != changed and @unconfirmed != found {
+        fail ChangedElsewhere { found }
+      }
 
-      // A save that seemed to fail may have got through.
-      if found != before and found != after { fail ChangedElsewhere { found } }
+      @household = found
     }
 
-    "{file_text(after)}\n".into_bytes()
+    @unconfirmed = changed
+    "{file_text(changed)}\n".into_bytes()
   })
+
+  self = Saved { household: changed }
 }

@@ -6,6 +6,12 @@ import ./home
 
 with Fs, Disk, FileInfo, FileControl = FakeDisk.new()
 
+// Saves as a copy of the program does that last read `before`.
+fn save(path: Path, before: Household, after: Household) {
+  var saved = Saved { household: before }
+  saved.update(path, after)
+}
+
 fn with_fuse(fuse: home.Rating) -> Household {
   var household = Household.new()
   household.home.fuse = fuse
@@ -63,4 +69,19 @@ test "after a crash or a failing disk, the file has the old entries or the new" 
   Disk.restart(Sim.below(9))
   found = json.decode_saved<Household>(Fs.files["home.json"])
   expect found == with_fuse(8) or found == with_fuse(9)
+}
+
+test "a copy's own failed saves are never taken for another's, or for saves that worked" {
+  save("home.json", Household.new(), with_fuse(8))
+  var saved = Saved { household: with_fuse(8) }
+  fuses: List<home.Rating> = [9, 10, 8, 11, 8]
+  simulate(
+    () => for fuse in fuses {
+      saved.update("home.json", with_fuse(fuse)) catch io.Error(_) {}
+      in_file = json.decode_saved<Household>(Fs.files["home.json"])
+      expect fuses.all(
+        other => not saved.surely_has(with_fuse(other)) or in_file == with_fuse(other)
+      )
+    }
+  )
 }
