@@ -16,6 +16,9 @@ import ./storage { ChangedElsewhere, Saved }
 import ./timers
 import ./view
 
+// Nothing writes the file without first checking what it holds.
+claim never uses files except [storage.load, storage.Saved.update]
+
 // Weighs cheap hours against the monthly peak fee, and plans the car's charging.
 data Options {
   file: cli.File?,  // where your entries are kept (default: underpeak.json)

@@ -3,8 +3,8 @@ import json
 import tasks
 import extra/tui
 import server/scenarios {
-  CommandResult, HostProcess, becomes_true, main_host, read_file, run_command, start_command,
-  write_file,
+  CommandResult, HostProcess, becomes_true, main_host, power_loss, read_file, run_command,
+  start_command, write_file,
 }
 import ./units { Price }
 
@@ -81,6 +81,19 @@ test "a second copy doesn't overwrite the first one's entries, and says so" with
   })
 }
 
+test "of three copies that change the file at once, each is either saved or told" with scenarios {
+  on_machine(() => {
+    copies = [start(), start(), start()]
+    for index, program in copies { program.type_text("\x1b[C".repeat(index) + "{index + 1}\r") }
+    _ = tasks.sleep(2s)
+
+    [kept] = saved_prices() else panic("just one of them should have been saved")
+    for index, program in copies {
+      expect screen(program).contains("changed elsewhere") == (kept != units.Ore(index + 1))
+    }
+  })
+}
+
 test "a save that fails is shown and tried again, and at the end the entries are printed"
     with scenarios {
   on_machine(() => {
@@ -115,6 +128,16 @@ test "whichever step of a save fails, the next change is kept too" with scenario
     _ = tasks.sleep(1s)
     expect saved_prices() == prices
     expect not screen(program).contains("Not saved") and not screen(program).contains("elsewhere")
+  })
+}
+
+test "a change is on the disk within a second, and outlasts a power cut" with scenarios {
+  on_machine(() => {
+    program = start()
+    press(program, "111\r", "Price at Fri 18:00")
+    _ = tasks.sleep(1s)
+    power_loss()
+    expect saved_prices() == [111]
   })
 }
 

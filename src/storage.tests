@@ -34,13 +34,13 @@ test "what's saved is read back" {
 
 test "of two copies that save at once, one wins and the other is told" {
   fuses: List<home.Rating> = [8, 9]
-  winners = tasks.map(fuses, fuse => {
+  winners = simulate(only: [], () => tasks.map(fuses, fuse => {
     save("home.json", Household.new(), with_fuse(fuse)) catch ChangedElsewhere(other) {
       return other.found.home.fuse
     }
 
     fuse
-  })
+  }))
 
   expect winners.all(fuse => load("home.json")?.home.fuse == fuse)
 }
