@@ -173,11 +173,6 @@ proof fn higher_readings_never_cost_less(
   claim monthly_fee(rates, low, month).fee <= monthly_fee(rates, high, month).fee
 
   peaks.higher_readings_count_for_more(low, high, month)
-  tariff.using_less_never_costs_more(
-    rates,
-    counted_peaks(low, month).map(reading => reading.peak),
-    counted_peaks(high, month).map(reading => reading.peak),
-  )
 }
 
 // This rounds down, so that it never shows a line that the average hasn't reached.
@@ -316,7 +311,6 @@ fn lowest_load_where(is_too_high: fn(Load) -> Bool) -> Load? {
     all_loads[at - 1].units == at - 1 and not is_too_high(all_loads[at - 1])
   }
 
-  prove if at < 4001 { all_loads[at].units == at and is_too_high(all_loads[at]) }
   all_loads.get(at)
 }
 

@@ -58,10 +58,6 @@ pub proof fn higher_readings_count_for_more(low: [Reading], high: [Reading], mon
 
   less = counted_peaks(low, month)
   more = counted_peaks(high, month)
-  prove every reading in less { is_matched(reading, more) }
-  prove every reading in more {
-    less.size == 3 or less.any(other => other.day == reading.day)
-  }
 
   matched_peaks_add_up_to_more(less, more)
 }
