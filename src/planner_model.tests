@@ -157,12 +157,13 @@ fn tiny_world(edit rng: Rng) -> World {
     household.peaks[drawn.shifted(evening, rng.between(-3, 2))] = MeteredKw.units(rng.below(90))
   }
 
+  // Even the least saving comes before the number of moved hours.
+  price_step = one_of(edit rng, [1, 1000, 1000])
   prices = rng.between(1, 9)
   for hour in model.hours(evening) {
     busy = if model.is_plugged_in(household.home, hour) { 0.35 } else { 0.05 }
     if rng.chance(0.99) {
-      household.prices[hour.start] =
-        Ore(rng.below(prices) * 10 - one_of(edit rng, [0, 20]) * (prices / 5))
+      household.prices[hour.start] = Ore.units((rng.below(prices) - prices / 3) * price_step)
     }
 
     household.usage[hour.start] = Usage {

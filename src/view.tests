@@ -103,6 +103,16 @@ test "a plan that has gone stale is made again, and states its shortfall" {
   expect screen.contains("The car is 7.2 kWh short at 07:00: it gets 14.8 of 22.0 kWh.")
 }
 
+test "a plan can be accepted until its first hour begins, and no later" {
+  var sitting = Sitting()
+  sitting.now = moment("2026-01-15T01:30:00+01:00")
+  _ = sitting.press("p")
+  late = each(0ms, 1ms)
+  sitting.now = moment("2026-01-15T02:00:00+01:00") + late
+  expect sitting.press("\r").contains("here's a new plan") == (late > 0ms)
+  expect (sitting.app.household == example.family()) == (late > 0ms)
+}
+
 test "the screen says why there's no plan" {
   expect screen_after("]p").contains("No plan: the car is plugged in at 17:00, which has no price")
   screen = screen_after(down + "15\rp")
