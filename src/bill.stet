@@ -192,6 +192,25 @@ pub fn added_fee(night: Night) -> Kroner {
   total_fee(night, daily_peaks(night)) - total_fee(night, idle_peaks(night))
 }
 
+// What's added is the fees that are shown, less those of the same night with only its other use.
+pub proof fn added_fee_is_the_appliances_doing(night: Night, off: Night) {
+  require off == Night { ..night, hours: off.hours } and off.hours.size == night.hours.size
+  require every at, hour in night.hours {
+    off.hours[at] == Hour { ..hour, usage: Usage { other: hour.usage.other } }
+  }
+
+  claim added_fee(night)
+    == current_fees(night).sum(monthly => monthly.fee)
+      - current_fees(off).sum(monthly => monthly.fee)
+
+  prove every at, hour in off.hours {
+    off.load(hour) == night.hours[at].usage.other and hour.clock == night.hours[at].clock
+  }
+
+  prove daily_peaks(off) == idle_peaks(night)
+  prove readings_with(off, daily_peaks(off)) == readings_with(night, idle_peaks(night))
+}
+
 // Returns all that the night adds to the family's bill.
 pub fn night_cost(night: Night) -> Cost { energy_cost(night) + units.as_cost(added_fee(night)) }
 

@@ -73,6 +73,11 @@ pub fn propose(night: Night, now: Moment) -> List<Usage> {
       night.hours[at].price is none
     }
 
+  // An overload is only given as the reason if no plan could keep the rules.
+  claim if fails Refusal.over_fuse(_) {
+    every plan: List<Usage> { not keeps_the_rules(night, open_hours(night, now), plan) }
+  }
+
   window = open_hours(night, now)
   if night.hours[window.start..window.end].first_where(hour => hour.price is none) is some(hour) {
     fail Refusal.no_price(hour)
