@@ -6,6 +6,8 @@
 - **What if a month has fewer than three peaks so far?** We average those that it has. Counting the others as zero would promise a step that the next ordinary day would break.
 - **How is the main fuse given?** As the power that it allows, in kW. Phases aren't modeled, and a load is taken to be steady for its hour.
 - **Should a plan leave a margin below the next step?** It leaves none, and doesn't guess at the rest of the month. To get one, enter a little more under Other use.
+- **Does charge count if the charger can't give it,** as when its highest power was lowered after the hours were entered? It counts as entered, and a separate warning names those hours. The real shortfall may then be larger than the one stated.
+- **Should an overload in an hour that's past stop a plan for the rest of the night?** It does, until that hour is corrected, so that no proposed grid is ever over the fuse.
 
 ## Rules that must always hold
 1. Each day gives at most one peak to my monthly fee, and the fee is the step for the average of the three highest.
@@ -22,13 +24,15 @@
 - A month's last night has a fee for each of its two months.
 - A step up is measured against the fee with all three appliances off.
 - A price is all that a kWh costs, and may be negative. An hour with no price is left out of the bill, with a warning. A list of prices may run on into the next night.
-- A plan first charges the car as fully as it can, even if that costs a step. Then it takes the lowest sum of energy and fee, then the fewest moved hours, and then the lowest peaks.
+- A plan first charges the car as fully as it can, even if that costs a step. Then it takes the lowest sum of energy and fee, then the fewest moved hours of the water heater and the dishwasher, and then the lowest peaks, the higher one first.
 - A plan sets the charger in steps of 0.1 kW, and may pass the car's need by less than an hour at the charger's lowest power.
 - While the car is plugged in, a plan keeps the hours that have begun, and counts their charge. A continuous car that's charging goes on or stops for good, but one that has already stopped may get one new run. A night that's over is planned whole.
 - Charging while the car isn't plugged in doesn't count toward its need, and a plan drops it.
-- There's no plan if one of its hours has no price, or if the fuse would be overloaded in any hour even without the car. The screen says why.
+- There's no plan if one of its hours has no price, or if the fuse would be overloaded in any hour even without the charging that's still to be planned. The screen says why.
+- A crowded screen may cut a warning's list of hours short. The printed sheet has them all.
 - A night that hasn't been changed has the latest earlier night's other use, water heater and dishwasher, and no charging. With no earlier night, other use is 1 kW.
 - A higher step never has a lower fee. Setting one fee moves any other that would be out of order.
 - If another copy has changed the file, it's read again, and the user is asked to repeat their latest change. Entries that can't be saved at the end are printed.
+- After a save fails, the screen says so until one works, even if the change is undone.
 - Ctrl-C saves, but prints no timers.
 - Numbers outside these ranges are refused: 0 to 99.9 kW for a load, and from 0.1 for the fuse or an appliance; 0 to 250 kWh for the car; 0 to 999.99 kW for a peak or a step; -999 to 9999 øre; and 0 to 99,999 kr for a fee.

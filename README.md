@@ -26,16 +26,26 @@ Tab goes through the pages, and Help lists every key. A new file starts with mad
 ## How sure it is
 
 **Proved**
-- The peaks that count in a month are the highest of each of its three highest days, so no day counts twice. The fee is that of the step that their average is in, and a lower average of as many peaks never costs more.
-- A night's two peaks are its highest loads before and after midnight. Giving them their dates, and gathering the past peaks, is only tested.
-- The shortfall is what the car needs, less what it gets while it's plugged in. Showing and printing it is only tested.
+- A month's fee is that of the step for the average of its three highest days, and no day counts twice. Each peak that counts was entered for its day or is in the grid on that day, and no higher one is overlooked. Which hours make up a night, what the clock shows in them, and what an unchanged night inherits are only tested.
+- Higher peaks in a night never lower the fee.
+- There's a step warning, with the amount, just when the appliances raise the fee. The hours that are marked raise it, alone or with one other, and the rest can all stay. Naming those hours and drawing their marks is only tested.
+- The shortfall is what the car needs, less what the grid gives it while it's plugged in. The printed sheet's text states it, and the Grid page hands it to the screen. That it fits there, and that the sheet is printed at the end, is only tested.
+- Each appliance's list of timers runs just what the grid has, and leaves nothing on. Writing them out, with their times, is only tested.
+- The hours that a plan may use run from the first that hasn't begun with the car plugged in, until the car leaves. A plan is only refused for a missing price if one of them has none, and for an overloaded hour if no plan could keep the fuse.
+- The program only reaches its file through the code that loads and saves it.
+
+These say nothing of a call that panics or never ends.
 
 **Checked on every call**
-- A plan stays within the main fuse in every hour, leaves a continuous water heater or dishwasher alone, doesn't pause a continuous car, and gives the water heater and the dishwasher all their hours. It's proved that the planner returns no plan that fails this check.
+- A plan stays within the main fuse in every hour, leaves a continuous water heater or dishwasher alone, doesn't pause a continuous car in the hours that it plans, and gives the water heater and the dishwasher all their hours. It's proved that the planner returns no plan that fails this check. Putting an accepted plan in the grid is only tested.
 
 **Only tested**
-- That a plan is found whenever there is one, and that none charges the car more fully, or as fully for less. This is compared with trying every schedule, on nights of four hours.
-- The energy bill, the warnings, the timer sheet, clock changes, which hours a plan may use, the keys and the screen.
-- Saving, including crashes, a full disk and two copies at once.
+
+The drawn nights are from any year, and lean toward clock changes and the ends of months. They're compared with plain models that share no rules with the program.
+- That a plan is found whenever there is one, and only falls short if every schedule would. This is compared on whole nights in ordinary homes, planned before, during and after the night.
+- That a plan is the best by its bill, then its moved hours, then its peaks. This is compared with trying every schedule, in tiny homes with up to five hours left to plan. On whole nights, it's only compared with the family's own hours and with moving 0.1 kWh.
+- The energy bill, the grid's totals, Step up at, the △, STEP and FUSE marks, and the sheet's times, on drawn nights. The clock is compared on every night of 30 years.
+- The other warnings, the keys and the other pages, by examples and random keys.
+- Saving, including crashes, a power cut, a full or failing disk and several copies at once.
 
 An ordinary night is planned in about 30 ms. The hardest that we found took 22 s, during which the screen waits: 250 kWh over 24 hours, with 12 movable hours for each other appliance.
