@@ -139,6 +139,11 @@ test "the home's settings and the fee's steps reach the grid" {
   expect screen_after("\t\t\t1 450\r").contains("Type just one number here.")
 }
 
+test "a charger that's turned down after the hours were entered leaves the car short" {
+  expect screen_after("\t\t" + down.repeat(3) + "3.7\r\t\t\t")
+    .contains("The car is 10.9 kWh short at 07:00: it gets 11.1 of 22.0 kWh.")
+}
+
 test "an arrow doesn't send a half-typed number to another field" {
   expect cells(screen_after("\t\t40" + down + "\r"), " Car needs") == "40.0 kWh"
 }
