@@ -31,6 +31,9 @@ pub fn family(seed: Int) -> Family {
     }
   }
 
+  // The charger's settings may have been changed since those hours were entered.
+  if rng.chance(0.25) { household.home.car.charger = house(edit rng).car.charger }
+
   Family { household, evening: night }
 }
 

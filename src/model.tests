@@ -66,11 +66,18 @@ pub fn is_plugged_in(house: Home, hour: WallHour) -> Bool {
   }
 }
 
+// Returns what the charger really gives in an hour.
+pub fn given(house: Home, usage: Usage) -> Int {
+  charger = house.car.charger
+  if usage.car < charger.lowest { return 0 }
+  if usage.car > charger.highest { charger.highest.units } else { usage.car.units }
+}
+
 // Returns what the car gets while it's there.
 pub fn charged(house: Home, night: [WallHour], usage: [Usage]) -> Int {
   var total = 0
   for at, hour in night {
-    if is_plugged_in(house, hour) { total += usage[at].car.units }
+    if is_plugged_in(house, hour) { total += given(house, usage[at]) }
   }
 
   total

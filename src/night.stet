@@ -58,15 +58,23 @@ pub fn Night.shortfall(self) -> Kw {
   // It's what the car needs, less what it gets in time.
   claim result.units == max(@home.car.need.units - charged_in_time(self), 0)
 
+  // Whatever is entered, the car is never promised more than the charger has time to give.
+  claim result.units
+    >= @home.car.need.units
+      - @hours.sum(hour => if hour.usage.car > 0 { @home.car.charger.highest.units } else { 0 })
+
   max(@home.car.need - @charged(), 0)
 }
 
 spec fn charged_in_time(night: Night) -> Int {
-  night.hours.sum(hour => if is_in_time(night.home.car.stay, hour.clock) {
-    hour.usage.car.units
-  } else {
-    0
-  })
+  car = night.home.car
+  night.hours.sum(
+    hour => if is_in_time(car.stay, hour.clock) and hour.usage.car >= car.charger.lowest {
+      min(hour.usage.car.units, car.charger.highest.units)
+    } else {
+      0
+    }
+  )
 }
 
 spec fn is_in_time(stay: home.Stay, clock: Int) -> Bool {

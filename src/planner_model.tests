@@ -254,7 +254,7 @@ fn World.most_charge(self) -> Int? {
           is_charging,
         }
 
-        next[progress] = max(next.get(progress) else 0, charge + usage.car.units)
+        next[progress] = max(next.get(progress) else 0, charge + model.given(@house(), usage))
       }
     }
 
