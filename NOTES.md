@@ -6,7 +6,6 @@
 - **What if a month has fewer than three peaks so far?** We average those that it has. Counting the others as zero would promise a step that the next ordinary day would break.
 - **How is the main fuse given?** As the power that it allows, in kW. Phases aren't modeled, and a load is taken to be steady for its hour.
 - **Should a plan leave a margin below the next step?** It leaves none, and doesn't guess at the rest of the month. To get one, enter a little more under Other use.
-- **Does charge count if the charger can't give it,** as when its highest power was lowered after the hours were entered? It counts as entered, and a separate warning names those hours. The real shortfall may then be larger than the one stated.
 - **Should an overload in an hour that's past stop a plan for the rest of the night?** It does, until that hour is corrected, so that no proposed grid is ever over the fuse.
 
 ## Rules that must always hold
@@ -28,6 +27,7 @@
 - A plan sets the charger in steps of 0.1 kW, and may pass the car's need by less than an hour at the charger's lowest power.
 - While the car is plugged in, a plan keeps the hours that have begun, and counts their charge. A continuous car that's charging goes on or stops for good, but one that has already stopped may get one new run. A night that's over is planned whole.
 - Charging while the car isn't plugged in doesn't count toward its need, and a plan drops it.
+- If the charger's settings have changed since an hour was entered, the car counts as getting no more than its highest power, and nothing below its lowest. The bill and the fuse still go by what was entered, and a warning names those hours.
 - There's no plan if one of its hours has no price, or if the fuse would be overloaded in any hour even without the charging that's still to be planned. The screen says why.
 - A crowded screen may cut a warning's list of hours short. The printed sheet has them all.
 - A night that hasn't been changed has the latest earlier night's other use, water heater and dishwasher, and no charging. With no earlier night, other use is 1 kW.

@@ -29,7 +29,7 @@ Tab goes through the pages, and Help lists every key. A new file starts with mad
 - A month's fee is that of the step for the average of its three highest days, and no day counts twice. Each peak that counts was entered for its day or is in the grid on that day, and no higher one is overlooked. Which hours make up a night, what the clock shows in them, and what an unchanged night inherits are only tested.
 - Higher peaks in a night never lower the fee.
 - There's a step warning, with the amount, just when the appliances raise the fee. The hours that are marked raise it, alone or with one other, and the rest can all stay. Naming those hours and drawing their marks is only tested.
-- The shortfall is what the car needs, less what the grid gives it while it's plugged in. The printed sheet's text states it, and the Grid page hands it to the screen. That it fits there, and that the sheet is printed at the end, is only tested.
+- The shortfall is what the car needs, less what the grid gives it while it's plugged in, as far as the charger can give that. The printed sheet's text states it, and the Grid page hands it to the screen. That it fits there, and that the sheet is printed at the end, is only tested.
 - Each appliance's list of timers runs just what the grid has, and leaves nothing on. Writing them out, with their times, is only tested.
 - The hours that a plan may use run from the first that hasn't begun with the car plugged in, until the car leaves. A plan is only refused for a missing price if one of them has none, and for an overloaded hour if no plan could keep the fuse.
 - The program only reaches its file through the code that loads and saves it.

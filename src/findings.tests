@@ -18,7 +18,7 @@ test "each problem is named with its hours, the worst first" {
   night.hours[at(11)].price = none
   expect texts(night) == [
     "Over the 8.4 kW main fuse at 03:00–04:00.",
-    "The car is 7.7 kWh short at 07:00: it gets 22.3 of 30.0 kWh.",
+    "The car is 7.8 kWh short at 07:00: it gets 22.2 of 30.0 kWh.",
     "The charger can't give the power that's set at 03:00–04:00.",
     "Step up: the monthly fee rises by 140.00 kr because of 22:00–00:00, 03:00–04:00.",
     "Left out of the bill, with no price yet: 11:00–12:00.",

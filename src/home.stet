@@ -55,6 +55,11 @@ pub fn Stay.includes(self, clock: time.Hour) -> Bool {
 
 pub fn Charger.can_give(self, power: Power) -> Bool { power == 0 or @lowest <= power <= @highest }
 
+// Returns what the car gets when the charger is set to this power.
+pub fn Charger.gives(self, power: Power) -> Power {
+  if power < @lowest { 0 } else { min(power, @highest) }
+}
+
 pub fn Home.is_continuous(self, appliance: Appliance) -> Bool {
   match appliance {
     :car => @car.is_continuous

@@ -50,7 +50,8 @@ pub fn Night.is_plugged_in(self, hour: Hour) -> Bool { @home.car.stay.includes(h
 
 // Returns the kWh that the car gets between being plugged in and leaving.
 pub fn Night.charged(self) -> Kw {
-  @hours.sum(hour => if @is_plugged_in(hour) { Kw(hour.usage.car) } else { 0 })
+  charger = @home.car.charger
+  @hours.sum(hour => if @is_plugged_in(hour) { Kw(charger.gives(hour.usage.car)) } else { 0 })
 }
 
 // Returns the kWh that the car will be missing when it leaves.

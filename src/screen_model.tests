@@ -222,6 +222,6 @@ test "the shortfall and the step up are still seen when every warning needs seve
   }
 
   screen = screen_of(family, (80, 24))
-  expect says(screen, "The car is 101.0 kWh short at 07:00: it gets 99.0 of 200.0 kWh.")
+  expect says(screen, "The car is 192.6 kWh short at 07:00: it gets 7.4 of 200.0 kWh.")
   expect says(screen, "Over the 14.4 kW main fuse") and says(screen, "the monthly fee rises by")
 }
