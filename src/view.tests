@@ -56,6 +56,19 @@ test "a day's pasted prices run on into the next night" {
     == "12 13 14 15 16 17 18 19 20 21 22 23 ? ?"
 }
 
+test "a price with a space after its thousands isn't taken for two" {
+  var sitting = Sitting()
+  screen = sitting.press("\x1b[200~985,20\r1 316,00\r870,00\x1b[201~\r")
+  expect sitting.app.household == example.family()
+  expect screen.contains(`"1 316,00" could be one price or two.`)
+}
+
+test "a fee with a mark after its thousands isn't taken for a small one" {
+  var sitting = Sitting()
+  _ = sitting.press("\t\t\t" + down.repeat(6) + each("1.450\r", "1,450\r"))
+  expect sitting.app.household == example.family()
+}
+
 test "a mistake changes nothing, and can be corrected or dropped" {
   var sitting = Sitting()
   expect sitting.press("50 6q\r").contains(`"6q" isn't a price`)
