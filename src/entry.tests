@@ -1,0 +1,73 @@
+// Types and pastes amounts as people and spreadsheets write them.
+import random { Rng }
+import ./drawn { one_of }
+import ./example
+import ./sitting { Sitting, down }
+import ./units { Kroner, Ore }
+
+data Spelling { thousands: Text, decimal_mark: Text }
+
+const spellings: List<Spelling> = [
+  Spelling { thousands: "", decimal_mark: "," },
+  Spelling { thousands: "", decimal_mark: "." },
+  Spelling { thousands: " ", decimal_mark: "," },
+  Spelling { thousands: "\u{a0}", decimal_mark: "," },
+  Spelling { thousands: ".", decimal_mark: "," },
+  Spelling { thousands: ",", decimal_mark: "." },
+]
+
+fn Spelling.write(self, hundredths: Int) -> Text {
+  sign = if hundredths < 0 { "-" } else { "" }
+  whole = (hundredths.abs() / 100).with_commas().replace(",", @thousands)
+  rest = hundredths.abs() % 100
+  if rest == 0 { "{sign}{whole}" } else { "{sign}{whole}{@decimal_mark}{rest.zero_pad(2)}" }
+}
+
+// Returns hundredths, for an amount with up to four digits that's often round.
+fn some_amount(edit rng: Rng) -> Int {
+  amount = rng.below(one_of(edit rng, [1000, 10_000, 100_000, 999_900, 999_900]))
+  amount - amount % one_of(edit rng, [1, 100, 1000, 1000])
+}
+
+fn pasted(text: Str) -> Text { "\x1b[200~{text}\x1b[201~" }
+
+test "a list of prices is entered just as it's meant, or not at all" (seed: Int) {
+  var rng = random.new(seed)
+  spelling = spellings[each(0..6)]
+  meant = List
+    .filled_by(rng.between(1, 4), _ => some_amount(edit rng))
+    .map(amount => if amount < 99_900 and rng.chance(0.1) { -amount } else { amount })
+  separator = [" ", ";", "\t", "\r", "\r\n"][rng.below(5)]
+  list = meant.map(amount => spelling.write(amount)).join(separator)
+
+  var sitting = Sitting(), expected = example.family()
+  for offset, amount in meant {
+    expected.prices[sitting.app.hour().start + 1h * offset] = Ore.units(amount)
+  }
+
+  // The paste may go in a line that's already open.
+  is_open = rng.chance(0.3)
+  _ = sitting.press("{if is_open { "0\x7f" } else { "" }}{pasted(list)}\r")
+  is_refused = sitting.app.draft is not none
+  expect sitting.app.household == if is_refused { example.family() } else { expected }
+
+  // Plain numbers are taken, unless just a space comes between one digit and three.
+  is_in_doubt = (separator == " " or is_open) and any at in 1..meant.size {
+    meant[at - 1] < 1000 and meant[at - 1] % 100 == 0 and 10_000 <= meant[at] < 100_000
+  }
+
+  if spelling.thousands.is_empty() and not is_in_doubt { expect not is_refused }
+}
+
+test "a fee is entered just as it's meant, or not at all" (seed: Int) {
+  var rng = random.new(seed)
+  spelling = spellings[each(0..6)]
+  meant = some_amount(edit rng)
+  var sitting = Sitting()
+  _ = sitting.press("\t\t\t{down.repeat(6)}{spelling.write(meant)}\r")
+  if sitting.app.draft is none {
+    expect sitting.app.household.tariff.steps[6].fee == Kroner.units(meant)
+  } else {
+    expect sitting.app.household == example.family() and not spelling.thousands.is_empty()
+  }
+}
