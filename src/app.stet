@@ -129,7 +129,7 @@ fn App.set_usage(edit self, usage: Usage) {
 // Enters the draft. One with a mistake changes nothing, and stays to be corrected.
 pub fn App.submit(edit self) {
   typed = @draft else return
-  @enter(entry.words(typed)) catch mistake {
+  @enter(typed) catch mistake {
     @message = mistake.message
     return
   }
@@ -137,17 +137,18 @@ pub fn App.submit(edit self) {
   @draft = none
 }
 
-fn App.enter(edit self, words: [Text]) {
-  field = @field() else return @enter_cells(words)
-  [word] = words else fail Mistake { message: "Type just one number here." }
+fn App.enter(edit self, typed: Str) {
+  field = @field() else return @enter_cells(typed)
+  [word] = entry.words(typed) else fail Mistake { message: "Type just one number here." }
   field.enter(edit @household, word)
   @selected = min(@selected + 1, @fields().size - 1)
 }
 
 // Fills one cell for each word, from the cursor on.
-fn App.enter_cells(edit self, words: [Text]) {
-  if @row() is :price { return @fill_prices(words.map(word => entry.price(word))) }
+fn App.enter_cells(edit self, typed: Str) {
+  if @row() is :price { return @fill_prices(entry.prices(typed)) }
 
+  words = entry.words(typed)
   var schedule = @night().schedule()
   room = schedule.size - @cursor.hour
   if words.size > room {

@@ -3,6 +3,8 @@ import time
 import ./home { Charger, Rating }
 import ./units { Charge, Fee, Kroner, Kw, MeteredKw, Ore, Peak, Power, Price, read_number }
 
+const digits = ascii_set("0123456789")
+
 pub data Mistake { message: Text }
 
 fn expected(what: Str, typed: Str) -> Mistake { Mistake { message: "\"{typed}\" isn't {what}." } }
@@ -14,8 +16,39 @@ pub fn words(typed: Str) -> List<Text> {
   found
 }
 
-pub fn price(typed: Str) -> Price {
-  if read_number<Ore>(typed) is some(number) and Price.of(number) is some(valid) { return valid }
+// Joins the cells of a pasted row or column, so that they can't be taken for parts of one number.
+pub fn on_one_line(pasted: Str) -> Text {
+  pasted.split_in(ascii_set("\t\r\n")).filter(cell => not cell.is_blank()).join("; ")
+}
+
+pub fn prices(typed: Str) -> List<Price> {
+  // Norwegians put a space after the thousands, and a wrong guess would move every later price.
+  for part in typed.split_in(ascii_set(";\t")) {
+    pieces = part.split(' ').list()
+    for at in 1..pieces.size {
+      if could_be_one_price(pieces[at - 1], pieces[at]) {
+        fail Mistake {
+          message: "\"{pieces[at - 1]} {pieces[at]}\" could be one price or two. Remove the space, or put ; there.",
+        }
+      }
+    }
+  }
+
+  words(typed).map(word => price(word))
+}
+
+fn could_be_one_price(thousands: Str, rest: Str) -> Bool {
+  thousands.bytes is ['1'..='9'] and rest.bytes.skip(0, digits) == 3
+}
+
+// A third digit after the mark is refused even if it's 0, since 1.450 may mean 1450.
+fn read_money<D: Decimal>(typed: Str) -> D? {
+  if typed.replace(",", ".").cut('.').1 is some(decimals) and decimals.size > 2 { return none }
+  read_number<D>(typed)
+}
+
+fn price(typed: Str) -> Price {
+  if read_money<Ore>(typed) is some(number) and Price.of(number) is some(valid) { return valid }
   fail expected("a price from -999 to 9999 øre, with two decimals at most", typed)
 }
 
@@ -49,7 +82,7 @@ pub fn peak(typed: Str) -> Peak {
 }
 
 pub fn fee(typed: Str) -> Fee {
-  if read_number<Kroner>(typed) is some(number) and Fee.of(number) is some(valid) { return valid }
+  if read_money<Kroner>(typed) is some(number) and Fee.of(number) is some(valid) { return valid }
   fail expected("from 0 to 99999 kr, with two decimals at most", typed)
 }
 

@@ -2,6 +2,7 @@
 import extra/term_ui as ui
 import ./app { App, Page }
 import ./calendar
+import ./entry
 import ./form_page
 import ./grid_page
 import ./help_page
@@ -75,7 +76,7 @@ fn handle_changes(edit app: App) {
     match event {
       :key(:char(char), :plain) if char is '0'..='9' | '-' => app.draft = "{char}"
       :key(:char('.' | ','), :plain) => app.draft = "0."
-      :paste(text) => app.draft = text.words().list().join(" ")
+      :paste(text) => app.draft = entry.on_one_line(text)
       else => return false
     }
 
