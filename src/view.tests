@@ -152,6 +152,11 @@ test "the home's settings and the fee's steps reach the grid" {
   expect screen_after("\t\t\t1 450\r").contains("Type just one number here.")
 }
 
+test "a slip in one fee doesn't wipe out the others without a word" {
+  screen = screen_after("\t\t\t" + down.repeat(4) + "6300\r")
+  expect screen.contains("770.00") and screen.contains("1450.00")
+}
+
 test "a charger that's turned down after the hours were entered leaves the car short" {
   expect screen_after("\t\t" + down.repeat(3) + "3.7\r\t\t\t")
     .contains("The car is 10.9 kWh short at 07:00: it gets 11.1 of 22.0 kWh.")
