@@ -71,3 +71,24 @@ test "a fee is entered just as it's meant, or not at all" (seed: Int) {
     expect sitting.app.household == example.family() and not spelling.thousands.is_empty()
   }
 }
+
+// Returns the values on a page of fields, which are 8 columns wide after a title of 27.
+fn values_on(screen: Str, count: Size) -> List<Text> {
+  screen.lines()[1..=count]
+    .map(line => Text(line.pad_end(35).char_list()[27..35].map(char => "{char}").join("").trim()))
+}
+
+test "an entry changes no other value, unless the screen says what that was" (seed: Int) {
+  var rng = random.new(seed), sitting = Sitting.of(drawn.family(seed), (80, 80))
+  _ = sitting.press("\t".repeat(each(1, 2, 3)))
+
+  // A new step moves the lines below it, so that field is left alone.
+  count = sitting.app.fields().count(field => field is not :new_step)
+  chosen = rng.below(count)
+  before = values_on(sitting.press(down.repeat(chosen)), count)
+  screen = sitting.press("{rng.below(one_of(edit rng, [12, 100, 1000]))}\r")
+  below = screen.lines()[count + 1..].join(" ")
+  for at, value in values_on(screen, count) {
+    if at != chosen and value != before[at] { expect below.contains(" {before[at]}") }
+  }
+}
