@@ -140,7 +140,7 @@ pub fn App.submit(edit self) {
 fn App.enter(edit self, typed: Str) {
   field = @field() else return @enter_cells(typed)
   [word] = entry.words(typed) else fail Mistake { message: "Type just one number here." }
-  field.enter(edit @household, word)
+  if field.enter(edit @household, word) is some(notice) { @message = notice }
   @selected = min(@selected + 1, @fields().size - 1)
 }
 

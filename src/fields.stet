@@ -42,8 +42,8 @@ pub fn of_tariff(tariff: Tariff) -> List<Field> {
   List.filled_by(tariff.steps.size, position => Field.step(position)) + [:new_step]
 }
 
-// Sets a field from the word that was typed for it.
-pub fn Field.enter(self, edit household: Household, word: Str) {
+// Sets a field from the word that was typed for it. If others change too, returns a notice of that.
+pub fn Field.enter(self, edit household: Household, word: Str) -> Text? {
   match self {
     :peak(day) => household.peaks[day] = entry.peak(word)
     :setting(setting) => setting.enter(edit household.home, word)
@@ -52,7 +52,10 @@ pub fn Field.enter(self, edit household: Household, word: Str) {
     }
     :step(position) => {
       step = Step { ..household.tariff.steps[position], fee: entry.fee(word) }
-      household.tariff = household.tariff.with_step(step)
+      changed = household.tariff.with_step(step)
+      notice = other_fees_moved(household.tariff, changed, position)
+      household.tariff = changed
+      return notice
     }
     :new_step => {
       from = entry.peak(word)
@@ -60,6 +63,20 @@ pub fn Field.enter(self, edit household: Household, word: Str) {
       household.tariff = household.tariff.with_step(Step { ..divided, from })
     }
   }
+
+  none
+}
+
+fn other_fees_moved(before: Tariff, after: Tariff, entered: Size) -> Text? {
+  var moved = List<Text>()
+  for position, step in before.steps {
+    if position != entered and step != after.steps[position] {
+      moved.push("{before.step_name(position)} was {step.fee} kr")
+    }
+  }
+
+  if moved.is_empty() { return none }
+  "Other fees were changed to keep the steps in order: {moved.join(", ")}."
 }
 
 pub fn Field.toggle(self, edit house: Home) {

@@ -8,7 +8,7 @@ test "each of the home's fields sets its own value" {
     if word.is_empty() {
       field.toggle(edit household.home)
     } else {
-      field.enter(edit household, word)
+      expect field.enter(edit household, word) is none
     }
   }
 
@@ -41,7 +41,7 @@ test "a setting that makes no sense is refused" {
 
 test "a new step starts with the fee of the one that it divides, and the first can't be removed" {
   var household = Household.new()
-  Field.new_step.enter(edit household, "7,5")
+  expect Field.new_step.enter(edit household, "7,5") is none
   expect household.tariff.steps[3] == Step { from: 7.5, fee: 350 }
 
   Field.step(3).erase(edit household)
