@@ -19,6 +19,22 @@ test "a new night has the latest habits by the clock, but no charging and no pri
   expect household.night(evening("2027-02-28")).schedule().all(usage => usage == first_guess)
 }
 
+fn dishwasher_hours(household: Household, date: Str) -> List<Int> {
+  household.night(evening(date)).hours
+    .filter(hour => hour.usage.dishwasher)
+    .map(hour => Int(hour.clock))
+}
+
+test "a two-hour wash still gets two hours when the clocks change, and the night after" {
+  washing = Usage { dishwasher: true }
+  spring = with_hour(with_hour(Household.new(), "2027-03-26", 1, washing), "2027-03-26", 2, washing)
+  expect dishwasher_hours(spring, "2027-03-27") == [1, 3]
+  expect dishwasher_hours(spring, "2027-10-30") == [1, 2]
+
+  autumn = with_hour(with_hour(Household.new(), "2027-10-30", 1, washing), "2027-10-30", 2, washing)
+  expect dishwasher_hours(autumn, "2027-10-31") == [1, 2]
+}
+
 test "a night has the peaks of the months that it touches" {
   var household = Household.new()
   for date in ["2026-01-05", "2027-01-05", "2027-02-01"] { household.peaks[evening(date)] = 4 }
