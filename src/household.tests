@@ -1,3 +1,4 @@
+import random
 import ./drawn
 import ./helpers { at, evening }
 import ./model
@@ -33,6 +34,57 @@ test "a two-hour wash still gets two hours when the clocks change, and the night
 
   autumn = with_hour(with_hour(Household.new(), "2027-10-30", 1, washing), "2027-10-30", 2, washing)
   expect dishwasher_hours(autumn, "2027-10-31") == [1, 2]
+}
+
+fn count_runs(is_on: [Bool]) -> Int { is_on.chunks_by(on => on).count(run => run[0]) }
+
+test "a new night gives each appliance the latest night's running time, with no new pause" (
+  seed: Int,
+) {
+  var rng = random.new(seed)
+  dates = ["2027-03-26", "2027-03-27", "2027-03-28", "2027-10-30", "2027-10-31", "2028-03-25"].map(
+    date => evening(date)
+  )
+  latest = each(0..5)
+
+  // Older nights have other habits, which mustn't show through.
+  var household = Household.new()
+  for date in dates[..=latest] {
+    busy = F64(drawn.one_of(edit rng, [20, 50, 90, 100])) / 100
+    household.set_schedule(date, model.hours(date).map(_ => Usage {
+      other: units.Kw.units(rng.below(50)),
+      heater: rng.chance(busy),
+      dishwasher: rng.chance(0.3),
+    }))
+  }
+
+  clocks = model.hours(dates[latest]).map(hour => hour.clock)
+  entered = model.schedule(household, dates[latest])
+  for date in dates[latest + 1..] {
+    hours = household.night(date).hours
+    for hour in hours {
+      same_time = clocks.find_last_where(clock => clock == hour.clock) else at(1)
+      expect hour.usage.other == entered[same_time].other
+    }
+
+    for appliance in [home.Appliance.heater, :dishwasher] {
+      before = entered.map(usage => household.home.power_of(appliance, usage) > 0)
+      after = hours.map(hour => household.home.power_of(appliance, hour.usage) > 0)
+      time = if before.has(false) { min(before.count(on => on), hours.size) } else { hours.size }
+      expect after.count(on => on) == time and count_runs(after) <= count_runs(before)
+
+      // No hour moves further than the clocks have, and none moves if it needn't.
+      shift = (after.size - before.size).abs()
+      for position in 0..min(before.size, after.size) {
+        gained = after[..=position].count(on => on) - before[..=position].count(on => on)
+        expect gained.abs() <= shift
+      }
+
+      if not before[at(1)..=at(3)].has(true) {
+        expect after[..at(1)] == before[..at(1)] and after.last_items(8) == before.last_items(8)
+      }
+    }
+  }
 }
 
 test "a night has the peaks of the months that it touches" {
