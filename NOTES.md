@@ -30,7 +30,7 @@
 - If the charger's settings have changed since an hour was entered, the car counts as getting no more than its highest power, and nothing below its lowest. The bill and the fuse still go by what was entered, and a warning names those hours.
 - There's no plan if one of its hours has no price, or if the fuse would be overloaded in any hour even without the charging that's still to be planned. The screen says why.
 - A crowded screen may cut a warning's list of hours short. The printed sheet has them all.
-- A night that hasn't been changed has the latest earlier night's other use, water heater and dishwasher, and no charging. With no earlier night, other use is 1 kW.
+- A night that hasn't been changed has the latest earlier night's other use, water heater and dishwasher, and no charging. When the clocks change, each run keeps its length, so it may end an hour earlier or later. With no earlier night, other use is 1 kW.
 - A higher step never has a lower fee. Setting one fee moves any other that would be out of order, and the screen says what those were.
 - If another copy has changed the file, it's read again, and the user is asked to repeat their latest change. Entries that can't be saved at the end are printed.
 - After a save fails, the screen says so until one works, even if the change is undone.

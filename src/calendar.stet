@@ -43,6 +43,8 @@ pub fn coming_night(now: Moment, departure: time.Hour) -> Evening? {
   Evening.of(if wall.time.hour < departure { try wall.date.plus_days(-1) } else { wall.date })
 }
 
+pub fn night_of(moment: Moment) -> Evening? { coming_night(moment, departure: noon) }
+
 // Returns a time such as "23:00". One that the clock shows twice also says which it is.
 pub fn time_name(moment: Moment) -> Text {
   clock = norway.format("%H:%M", moment)

@@ -2,7 +2,8 @@
 import json { Json }
 import time { Date }
 import ./bill
-import ./calendar { Evening }
+import ./calendar { ClockHour, Evening }
+import ./habits
 import ./home { Home, Usage }
 import ./night { Hour, Night }
 import ./peaks { Reading }
@@ -40,15 +41,13 @@ pub fn Household.night(self, evening: Evening) -> Night {
   }
 
   clock_hours = calendar.hours_of(evening)
-  habits = @habits_before(clock_hours[0].start)
+  inherited = @inherited(clock_hours)
   months = [evening.year_month(), calendar.morning_after(evening).year_month()]
   Night {
     evening,
-    hours: clock_hours.map(hour => Hour {
-      start: hour.start,
-      clock: hour.clock,
-      price: @prices.get(hour.start),
-      usage: @usage.get(hour.start) else habits[hour.clock],
+    hours: List.filled_by(clock_hours.size, at => {
+      ClockHour { start, clock } = clock_hours[at]
+      Hour { start, clock, price: @prices.get(start), usage: @usage.get(start) else inherited[at] }
     }),
     home: @home,
     tariff: @tariff,
@@ -68,19 +67,16 @@ pub proof fn no_entered_peak_is_overlooked(household: Household, evening: Evenin
   }
 }
 
-// Returns what last ran at each hour of the clock, apart from the car, which needs a new plan.
-fn Household.habits_before(self, limit: Moment) -> [Usage; 24] {
-  var habits = [first_guess; 24], latest = [Moment.epoch(); 24]
-  for start, usage in @usage {
-    if start >= limit { continue }
-    clock = calendar.clock_at(start)
-    if start > latest[clock] {
-      latest[clock] = start
-      habits[clock] = Usage { ..usage, car: 0 }
-    }
-  }
+// Returns what runs in a night's hours until that night is changed.
+fn Household.inherited(self, hours: [ClockHour]) -> List<Usage> {
+  evening = @last_night_before(hours[0].start) else return List.filled(hours.size, first_guess)
+  earlier = calendar.hours_of(evening)
+  habits.carried_over(earlier, earlier.map(hour => @usage.get(hour.start) else first_guess), hours)
+}
 
-  habits
+fn Household.last_night_before(self, limit: Moment) -> Evening? {
+  latest = try @usage.filter_map((start, _) => if start < limit { start } else { none }).max()
+  calendar.night_of(latest)
 }
 
 // Every hour is stored, so that a later change to an earlier night can't alter this one.
