@@ -126,6 +126,14 @@ test "a plan can be accepted until its first hour begins, and no later" {
   expect (sitting.app.household == example.family()) == (late > 0ms)
 }
 
+test "a plan doesn't quietly keep the pauses of an appliance that's since been made continuous" {
+  var sitting = Sitting()
+  _ = sitting.press(right.repeat(9) + "900\rp\r")
+  screen = sitting.press("\t\t" + down.repeat(7) + " p")
+  expect cells(screen, "Hot water").contains("2.0 · 2.0")
+  expect screen.contains("Marked as continuous, but has a pause: Water heater.")
+}
+
 test "the screen says why there's no plan" {
   expect screen_after("]p").contains("No plan: the car is plugged in at 17:00, which has no price")
   screen = screen_after(down + "15\rp")
