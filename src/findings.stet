@@ -1,6 +1,7 @@
 // What the family should know about a night, in words. The screen and the printout both show these.
 import ./bill
 import ./calendar
+import ./home { Appliance }
 import ./night { Hour, Night }
 
 pub type Level = fine | caution | danger
@@ -12,6 +13,13 @@ pub fn about(night: Night) -> List<Finding> {
   // What's said about the car and about the fee is never left out.
   claim result.has(charge(night)) and result.has(step(night))
 
+  // Nor is a continuous appliance ever stopped and started again without a warning.
+  claim if Appliance.all.any(appliance => is_interrupted(night, appliance)) {
+    result.any(
+      finding => finding.level is :caution and finding.text.starts_with("Marked as continuous")
+    )
+  }
+
   all: [Finding?; 6] = [
     fuse(night),
     charge(night),
@@ -21,6 +29,14 @@ pub fn about(night: Night) -> List<Finding> {
     prices(night),
   ]
   all.filter_map(finding => finding).sorted_by(finding => -Int(finding.level))
+}
+
+spec fn is_interrupted(night: Night, appliance: Appliance) -> Bool {
+  night.home.is_continuous(appliance) and any pause in 0..night.hours.size {
+    not night.is_on(appliance, night.hours[pause])
+      and (any earlier in 0..pause { night.is_on(appliance, night.hours[earlier]) })
+      and (any later in pause..night.hours.size { night.is_on(appliance, night.hours[later]) })
+  }
 }
 
 fn fuse(night: Night) -> Finding? {

@@ -1,7 +1,7 @@
 // One grid of appliances by hour, with all that its bill and its plan depend on.
 import time { Date }
 import ./calendar { Evening }
-import ./home { Home, Usage }
+import ./home { Appliance, Home, Usage }
 import ./peaks { Reading }
 import ./tariff { Tariff }
 import ./units { Kw, Load, Price }
@@ -43,6 +43,10 @@ pub fn Night.with_schedule(self, schedule: [Usage]) -> Night {
 }
 
 pub fn Night.load(self, hour: Hour) -> Load { @home.load(hour.usage) }
+
+pub fn Night.is_on(self, appliance: Appliance, hour: Hour) -> Bool {
+  @home.power_of(appliance, hour.usage) > 0
+}
 
 pub fn Night.is_over_fuse(self, hour: Hour) -> Bool { @load(hour) > @home.fuse }
 

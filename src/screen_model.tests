@@ -184,6 +184,29 @@ test "the screen has each hour's total, the night's bill and each month's fee" (
     == model.fees(case.household, case.hours, case.loads).map(fee => fee.text())
 }
 
+test "the screen and the sheet name just the continuous appliances that have a pause" (seed: Int) {
+  family = drawn.family(seed)
+  case = Case(family)
+  house = family.household.home
+  var paused = List<Text>()
+  for (title, is_continuous, is_on) in [
+    ("Car", house.car.is_continuous, case.usage.map(usage => usage.car > 0)),
+    ("Water heater", house.heater.is_continuous, case.usage.map(usage => usage.heater)),
+    ("Dishwasher", house.dishwasher.is_continuous, case.usage.map(usage => usage.dishwasher)),
+  ] {
+    starts = case.positions().count(at => is_on[at] and is_on.get(at - 1) != true)
+    if is_continuous and starts > 1 { paused.push(title) }
+  }
+
+  for page in [screen_of(family, (80, 24)), timers.sheet(family.household.night(family.evening))] {
+    if paused.is_empty() {
+      expect not page.contains("continuous")
+    } else {
+      expect page.contains("Marked as continuous, but has a pause: {paused.join(", ")}.")
+    }
+  }
+}
+
 // Returns what should be said of the car, if the night had this schedule.
 fn Case.car_finding(self, usage: [Usage]) -> Text {
   car = @household.home.car
