@@ -30,6 +30,7 @@ Tab goes through the pages, and Help lists every key. A new file starts with mad
 - Higher peaks in a night never lower the fee.
 - There's a step warning, with the amount, just when the appliances raise the fee. The hours that are marked raise it, alone or with one other, and the rest can all stay. Naming those hours and drawing their marks is only tested.
 - The shortfall is what the car needs, less what the grid gives it while it's plugged in, as far as the charger can give that. The printed sheet's text states it, and the Grid page hands it to the screen. That it fits there, and that the sheet is printed at the end, is only tested.
+- There's a warning whenever a continuous appliance has a pause in the grid, even one that was entered by hand. That it names the right appliance is only tested.
 - Each appliance's list of timers runs just what the grid has, and leaves nothing on. Writing them out, with their times, is only tested.
 - The hours that a plan may use run from the first that hasn't begun with the car plugged in, until the car leaves. A plan is only refused for a missing price if one of them has none, and for an overloaded hour if no plan could keep the fuse.
 - The program only reaches its file through the code that loads and saves it.

@@ -20,11 +20,12 @@ pub fn about(night: Night) -> List<Finding> {
     )
   }
 
-  all: [Finding?; 6] = [
+  all: [Finding?; 7] = [
     fuse(night),
     charge(night),
     charger(night),
     step(night),
+    pauses(night),
     away(night),
     prices(night),
   ]
@@ -85,6 +86,27 @@ fn step(night: Night) -> Finding {
     level: :caution,
     text: "Step up: the monthly fee rises by {bill.added_fee(night)} kr because of {hours}.",
   }
+}
+
+// A plan adds no pause, but it keeps those that were entered.
+fn pauses(night: Night) -> Finding? {
+  claim (result is not none) == Appliance.all.any(appliance => is_interrupted(night, appliance))
+  claim if result is some(finding) {
+    finding.level is :caution and finding.text.starts_with("Marked as continuous")
+  }
+
+  paused = Appliance.all.filter(
+    appliance => night.home.is_continuous(appliance) and has_pause(night, appliance)
+  )
+  if paused.is_empty() { return none }
+  titles = paused.map(appliance => appliance.title).join(", ")
+  Finding { level: :caution, text: "Marked as continuous, but has a pause: {titles}." }
+}
+
+fn has_pause(night: Night, appliance: Appliance) -> Bool {
+  first = night.hours.find_where(hour => night.is_on(appliance, hour)) else return false
+  last = night.hours.find_last_where(hour => night.is_on(appliance, hour)) else first
+  any at in first..last { not night.is_on(appliance, night.hours[at]) }
 }
 
 fn away(night: Night) -> Finding? {

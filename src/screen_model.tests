@@ -239,6 +239,7 @@ test "the shortfall and the step up are still seen when every warning needs seve
   family.household.home = home.Home.typical()
   family.household.home.car.stay.arrival = 5
   family.household.home.car.need = 200
+  family.household.home.car.is_continuous = true
   for hour in model.hours(family.evening) {
     family.household.usage[hour.start] = Usage { car: if hour.clock % 2 == 0 { 99 } else { 0 } }
     if hour.clock % 2 == 0 { _ = family.household.prices.swap_remove(hour.start) }
@@ -247,4 +248,5 @@ test "the shortfall and the step up are still seen when every warning needs seve
   screen = screen_of(family, (80, 24))
   expect says(screen, "The car is 192.6 kWh short at 07:00: it gets 7.4 of 200.0 kWh.")
   expect says(screen, "Over the 14.4 kW main fuse") and says(screen, "the monthly fee rises by")
+  expect says(screen, "has a pause: Car.")
 }
