@@ -95,6 +95,13 @@ test "a cheap hour says what it would do to the fee before it's used" {
   expect screen.contains("The car is 22.0 kWh short at 07:00")
 }
 
+test "hours whose other use raises the fee aren't said to leave it alone" {
+  var sitting = Sitting()
+  expect sitting.press(down + down + right.repeat(9) + "0 0 0\r").contains("210.00 kr  step 2–5")
+  screen = sitting.press(up + "9\r")
+  expect screen.contains("350.00 kr  step 5–10") and not screen.contains("These hours don't raise")
+}
+
 test "a plan is only shown until it's accepted" {
   var sitting = Sitting()
   screen = sitting.press("p " + delete + "5]")
