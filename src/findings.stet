@@ -71,12 +71,13 @@ fn charger(night: Night) -> Finding? {
 }
 
 fn step(night: Night) -> Finding {
-  // A rise in the fee is stated with its amount, and there's no warning without one.
+  // A rise in the fee is stated with its amount, and there's no warning without one. Only the
+  // appliances are cleared then, since other use may still raise it.
   claim if bill.added_fee(night) > 0 {
     result.level is :caution
       and result.text.starts_with("Step up: the monthly fee rises by {bill.added_fee(night)} kr")
   } else {
-    result.level is :fine
+    result.level is :fine and result.text.starts_with("The appliances don't raise")
   }
 
   lines = bill.step_lines(night)
