@@ -82,7 +82,7 @@ fn step(night: Night) -> Finding {
 
   lines = bill.step_lines(night)
   hours = hours_where(night, hour => lines.is_reached(night, hour))
-    else return Finding { level: :fine, text: "These hours don't raise the monthly fee." }
+    else return Finding { level: :fine, text: "The appliances don't raise the monthly fee." }
   Finding {
     level: :caution,
     text: "Step up: the monthly fee rises by {bill.added_fee(night)} kr because of {hours}.",

@@ -6,7 +6,7 @@ test "a night with nothing wrong says so" {
   var night = quiet_night(past_peaks: [6, 6, 6])
   for clock in [1, 2, 3] { night.hours[at(clock)].usage.car = 7.4 }
   expect texts(night)
-    == ["The car has its 20.0 kWh by 07:00.", "These hours don't raise the monthly fee."]
+    == ["The car has its 20.0 kWh by 07:00.", "The appliances don't raise the monthly fee."]
 }
 
 test "each problem is named with its hours, the worst first" {

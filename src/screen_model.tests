@@ -125,7 +125,7 @@ test "the hours that raise the fee are marked and named, with what they add" (se
   warning = if added > 0 {
     "Step up: the monthly fee rises by {added} kr because of {case.spans(is_marked)}."
   } else {
-    "These hours don't raise the monthly fee."
+    "The appliances don't raise the monthly fee."
   }
 
   expect says(screen, warning)

@@ -21,7 +21,7 @@ test "the sheet has every timer, and any shortfall" {
     Dishwasher    stays off
 
     The car is 2.2 kWh short at 07:00: it gets 17.8 of 20.0 kWh.
-    These hours don't raise the monthly fee.
+    The appliances don't raise the monthly fee.
     Noon to noon adds 45.80 kr to the bill.
     """
 }

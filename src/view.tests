@@ -105,7 +105,7 @@ test "hours whose other use raises the fee aren't said to leave it alone" {
 test "a plan is only shown until it's accepted" {
   var sitting = Sitting()
   screen = sitting.press("p " + delete + "5]")
-  expect screen.contains("These hours don't raise the monthly fee.")
+  expect screen.contains("The appliances don't raise the monthly fee.")
   expect screen.contains("kr less than the hours you entered.")
   expect cells(sitting.press(escape), "Car").contains("7.4 7.4 7.4")
   expect sitting.app.household == example.family()
