@@ -113,6 +113,21 @@ test "a save that fails is shown and tried again, and at the end the entries are
   })
 }
 
+test "a reload after failed saves doesn't pass off several lost changes as one" with scenarios {
+  on_machine(() => {
+    program = start()
+    write_file("underpeak.json", "half edited")
+    press(program, "111\r222\r333\r", "Not saved")
+
+    var mended = Household.new()
+    mended.home.fuse = 9
+    write_file("underpeak.json", storage.file_text(mended))
+    press(program, "", "changed elsewhere")
+    expect saved_prices() == []
+    expect screen(program).contains("changes that hadn't been saved")
+  })
+}
+
 // A save can fail after its file is in place, when the folder is synced.
 test "whichever step of a save fails, the next change is kept too" with scenarios {
   failing_step = each(0..8)
