@@ -128,6 +128,47 @@ test "a reload after failed saves doesn't pass off several lost changes as one" 
   })
 }
 
+type Happening = enter | damage | repair | change_elsewhere
+type Happenings = List<Happening> where it.size <= 10
+
+test "whatever others do to the file, an entry is saved or its loss is announced" (
+  happenings: Happenings,
+) with scenarios {
+  on_machine(() => {
+    var sound = Household.new(), unsaved = List<Price>(), is_damaged = false
+    write_file("underpeak.json", storage.file_text(sound))
+    program = start()
+    for index, happening in happenings + [:repair] {
+      kept = sound.prices.values()
+      match happening {
+        :enter => {
+          program.type_text("\x1b[H{"\x1b[C".repeat(index)}{index}\r")
+          unsaved.push(units.Ore(index))
+        }
+        :damage => write_file("underpeak.json", "half edited")
+        :repair | :change_elsewhere => {
+          if happening is :change_elsewhere { sound.home.fuse += 1 }
+          write_file("underpeak.json", storage.file_text(sound))
+        }
+      }
+
+      _ = tasks.sleep(1s)
+      if happening is not :enter { is_damaged = happening is :damage }
+      if is_damaged {
+        expect screen(program).contains("Not saved") == not unsaved.is_empty()
+        continue
+      }
+
+      sound = json.decode_saved<Household>(read_file("underpeak.json") else "")
+      is_dropped = screen(program).contains("changes that hadn't been saved")
+      expect sound.prices.values() == if is_dropped { kept } else { kept + unsaved }
+      if is_dropped { program.type_text("\x1b") }
+      unsaved.clear()
+      _ = tasks.sleep(1s)
+    }
+  })
+}
+
 // A save can fail after its file is in place, when the folder is synced.
 test "whichever step of a save fails, the next change is kept too" with scenarios {
   failing_step = each(0..8)
