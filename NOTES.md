@@ -34,7 +34,7 @@
 - A crowded screen may cut a warning's list of hours short. The printed sheet has them all.
 - A night that hasn't been changed has the latest earlier night's other use, water heater and dishwasher, and no charging. When the clocks change, each run keeps its length, so it may end an hour earlier or later. With no earlier night, other use is 1 kW.
 - A higher step never has a lower fee. Setting one fee moves any other that would be out of order, and the screen says what those were.
-- If another copy has changed the file, it's read again, and the user is asked to repeat their latest change. Entries that can't be saved at the end are printed.
+- If another copy has changed the file, it's read again, and the user is asked to repeat the changes that hadn't been saved. Entries that can't be saved at the end are printed.
 - After a save fails, the screen says so until one works, even if the change is undone.
 - Ctrl-C saves, but prints no timers.
 - An amount with a thousands separator is refused. So are prices such as `5 120`, which could be one or two, until they're written as `5120` or `5; 120`.

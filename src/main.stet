@@ -91,7 +91,9 @@ fn State.autosave(edit self, path: Path) {
   if @save_error is some(error) { ui.text(error, style: palette.for_level(:danger)) }
   if @was_reloaded {
     ui.dialog("reloaded", "The file was changed elsewhere", () => {
-      ui.text("It has been read again, without your latest change. Please enter that once more.")
+      ui.text("It has been read again.")
+      ui.text("Your changes that hadn't been saved are gone.")
+      ui.text("Please enter them once more.")
       if ui.is_pressed(:escape, help: "go on") { @was_reloaded = false }
       ui.key_help()
     })
