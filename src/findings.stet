@@ -33,10 +33,24 @@ pub fn about(night: Night) -> List<Finding> {
 }
 
 spec fn is_interrupted(night: Night, appliance: Appliance) -> Bool {
-  night.home.is_continuous(appliance) and any pause in 0..night.hours.size {
-    not night.is_on(appliance, night.hours[pause])
-      and (any earlier in 0..pause { night.is_on(appliance, night.hours[earlier]) })
-      and (any later in pause..night.hours.size { night.is_on(appliance, night.hours[later]) })
+  is_marked = match appliance {
+    :car => night.home.car.is_continuous
+    :heater => night.home.heater.is_continuous
+    :dishwasher => night.home.dishwasher.is_continuous
+  }
+
+  is_marked and any pause in 0..night.hours.size {
+    not runs_in(night.hours[pause], appliance)
+      and (any earlier in 0..pause { runs_in(night.hours[earlier], appliance) })
+      and (any later in pause..night.hours.size { runs_in(night.hours[later], appliance) })
+  }
+}
+
+spec fn runs_in(hour: Hour, appliance: Appliance) -> Bool {
+  match appliance {
+    :car => hour.usage.car > 0
+    :heater => hour.usage.heater
+    :dishwasher => hour.usage.dishwasher
   }
 }
 
