@@ -1,9 +1,9 @@
 # Notes
 
 ## Open questions
+- **Should other nights' grids count toward the fee?** They don't, since they're plans and not readings. So until last night's peak is entered under Peaks, tonight's plan may use the same room below a step again, and following both raises the fee with no warning.
 - **May a plan move anything but the car?** We assume that it may move the hours of an appliance that isn't marked as continuous, among the hours when the car is plugged in. A continuous water heater or dishwasher stays where it was put, and a continuous car charges in one unbroken run.
 - **What should a plan do with a continuous appliance whose entered hours have a pause?** It can't tell two washes from one that's broken off, so it keeps them, and the screen and the sheet warn of the pause. The same goes for a continuous car that has already stopped and needs a second run. A plan could refuse, or join the hours and leave the car short.
-- **Should other nights' grids count toward the fee?** They don't, since they're plans and not readings. So until last night's peak is entered under Peaks, tonight's plan may use the same room below a step again, and following both raises the fee with no warning.
 - **Should other use get a step warning too?** It doesn't. A step up is measured against the fee with all three appliances off, so a rise from other use shows in the month's fee, but not in the warning or the night's bill.
 - **Which step is an average of exactly 5 kW in?** We assume the higher one, so a plan stays below the line.
 - **What if a month has fewer than three peaks so far?** We average those that it has. Counting the others as zero would promise a step that the next ordinary day would break.

@@ -21,7 +21,7 @@ A full-screen terminal program for a Norwegian household. It weighs cheap hours 
     tmp/main cabin.json --night 2027-01-31  # another file, and another night
     tmp/main --example --timers             # just print the timer settings
 
-Tab goes through the pages, and Help lists every key. A new file starts with made-up settings and fees, so fill in Home, Fee steps and this month's Peaks first. In the Grid, type or paste the prices, and switch appliances with Space. Then p proposes a plan, Enter accepts it, and q prints the timers. The screen suits 80 by 24 or more.
+Tab goes through the pages, and Help explains the keys. A new file starts with made-up settings and fees, so fill in Home, Fee steps and this month's Peaks first. Add each day's peak as the month goes on, since earlier nights' grids don't count toward the fee. In the Grid, type or paste the prices, and switch appliances with Space. Then p proposes a plan, Enter accepts it, and q prints the timers. The screen suits 80 by 24 or more.
 
 ## How sure it is
 
@@ -32,7 +32,7 @@ Tab goes through the pages, and Help lists every key. A new file starts with mad
 - The shortfall is what the car needs, less what the grid gives it while it's plugged in, as far as the charger can give that. The printed sheet's text states it, and the Grid page hands it to the screen. That it fits there, and that the sheet is printed at the end, is only tested.
 - There's a warning whenever a continuous appliance has a pause in the grid, even one that was entered by hand. That it names the right appliance is only tested.
 - Each appliance's list of timers runs just what the grid has, and leaves nothing on. Writing them out, with their times, is only tested.
-- The hours that a plan may use run from the first that hasn't begun with the car plugged in, until the car leaves. A plan is only refused for a missing price if one of them has none, and for an overloaded hour if no plan could keep the fuse.
+- The hours that a plan may use run from the first that hasn't begun with the car plugged in, until the car leaves, and a night that's over is planned whole. A plan is only refused for a missing price if one of them has none, and for an overloaded hour if no plan could keep the fuse.
 - The program only reaches its file through the code that loads and saves it.
 
 These say nothing of a call that panics or never ends.
@@ -46,6 +46,7 @@ The drawn nights are from any year, and lean toward clock changes and the ends o
 - That a plan is found whenever there is one, and only falls short if every schedule would. This is compared on whole nights in ordinary homes, planned before, during and after the night.
 - That a plan is the best by its bill, then its moved hours, then its peaks. This is compared with trying every schedule, in tiny homes with up to five hours left to plan. On whole nights, it's only compared with the family's own hours and with moving 0.1 kWh.
 - The energy bill, the grid's totals, Step up at, the △, STEP and FUSE marks, and the sheet's times, on drawn nights. The clock is compared on every night of 30 years.
+- That prices and fees are read as they're meant or else refused, and that an entry changes no other field without saying so, on drawn input.
 - The other warnings, the keys and the other pages, by examples and random keys.
 - Saving, including crashes, a power cut, a full or failing disk and several copies at once.
 
