@@ -2,13 +2,7 @@
 
 ## Open questions
 - **Should other nights' grids count toward the fee?** They don't, since they're plans and not readings. So until last night's peak is entered under Peaks, tonight's plan may use the same room below a step again, and following both raises the fee with no warning.
-- **May a plan move anything but the car?** We assume that it may move the hours of an appliance that isn't marked as continuous, among the hours when the car is plugged in. A continuous water heater or dishwasher stays where it was put, and a continuous car charges in one unbroken run.
-- **What should a plan do with a continuous appliance whose entered hours have a pause?** It can't tell two washes from one that's broken off, so it keeps them, and the screen and the sheet warn of the pause. The same goes for a continuous car that has already stopped and needs a second run. A plan could refuse, or join the hours and leave the car short.
 - **Should other use get a step warning too?** It doesn't. A step up is measured against the fee with all three appliances off, so a rise from other use shows in the month's fee, but not in the warning or the night's bill.
-- **Which step is an average of exactly 5 kW in?** We assume the higher one, so a plan stays below the line.
-- **What if a month has fewer than three peaks so far?** We average those that it has. Counting the others as zero would promise a step that the next ordinary day would break.
-- **How is the main fuse given?** As the power that it allows, in kW. Phases aren't modeled, and a load is taken to be steady for its hour.
-- **Should a plan leave a margin below the next step?** It leaves none, and doesn't guess at the rest of the month. To get one, enter a little more under Other use.
 - **Should an overload in an hour that's past stop a plan for the rest of the night?** It does, until that hour is corrected, so that no proposed grid is ever over the fuse.
 
 ## Rules that must always hold
@@ -23,11 +17,15 @@
 ## Other rules
 - A grid runs from noon to noon in Norwegian time, in whole hours, and has 23 or 25 when the clocks change. The program opens the one that ends with the next departure.
 - A day's peak is the higher of the one entered for it and its hours in the grid that's shown.
+- An average that's exactly on a step's line is in the higher step. A month with fewer than three peaks averages those that it has.
 - A month's last night has a fee for each of its two months.
+- The main fuse is given as the power that it allows, in kW. Phases aren't modeled, and a load is steady for its hour.
 - A price is all that a kWh costs, and may be negative. An hour with no price is left out of the bill, with a warning. A list of prices may run on into the next night.
 - A plan first charges the car as fully as it can, even if that costs a step. Then it takes the lowest sum of energy and fee, then the fewest moved hours of the water heater and the dishwasher, and then the lowest peaks, the higher one first.
+- A plan leaves no margin below the next step, and doesn't guess at the rest of the month.
+- A plan may move the hours of an appliance that isn't continuous, among the hours when the car is plugged in. A continuous water heater or dishwasher stays where it was put, even with a pause, and a continuous car charges in one unbroken run. The screen and the sheet warn of any pause.
 - A plan sets the charger in steps of 0.1 kW, and may pass the car's need by less than an hour at the charger's lowest power.
-- While the car is plugged in, a plan keeps the hours that have begun, and counts their charge. A continuous car that's charging goes on or stops for good, but one that has already stopped may get one new run. A night that's over is planned whole.
+- While the car is plugged in, a plan keeps the hours that have begun, and counts their charge. A continuous car that's charging goes on or stops for good, but one that has already stopped may get one new run, with the warning of a pause. A night that's over is planned whole.
 - Charging while the car isn't plugged in doesn't count toward its need, and a plan drops it.
 - If the charger's settings have changed since an hour was entered, the car counts as getting no more than its highest power, and nothing below its lowest. The bill and the fuse still go by what was entered, and a warning names those hours.
 - There's no plan if one of its hours has no price, or if the fuse would be overloaded in any hour even without the charging that's still to be planned. The screen says why.
