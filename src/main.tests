@@ -60,6 +60,23 @@ test "entries are there in the next run, however the program ended" with scenari
   })
 }
 
+test "a day that two nights touch has one peak, in its own month, also after a restart"
+    with scenarios {
+  on_machine(() => {
+    february = "February fee   210.00 kr  step 2–5 kW: peaks 8.00, 1.00 average 4.50"
+    program = start("--night 2027-01-31")
+    press(program, "\x1b[B\x1b[B{"\x1b[C".repeat(8)}7.0\r", "Car at Mon 02:00")
+    press(program, "]{"\x1b[D".repeat(4)}6.0\r", "Car at Mon 23:00")
+    press(program, "", february)
+    program.type_text("q")
+    expect program.wait_for_exit(10s) == 0
+
+    restarted = start("--night 2027-02-01")
+    press(restarted, "", february)
+    press(restarted, "[[", "January fee    130.00 kr  step 0–2 kW: peaks 1.00, 1.00 average 1.00")
+  })
+}
+
 test "the example saves nothing" with scenarios {
   on_machine(() => {
     program = start("--example")

@@ -181,6 +181,52 @@ test "an arrow doesn't send a half-typed number to another field" {
   expect cells(screen_after("\t\t40" + down + "\r"), " Car needs") == "40.0 kWh"
 }
 
+const example_prices =
+  "132 128 135 158 196 214 188 161 139 121 104 92 81 74 66 63 69 85 118 172 205 181 156 140"
+
+// Accepts the example's plan, and gives the next night the same prices. The cursor ends at 11:00.
+fn second_night() -> Sitting {
+  var sitting = Sitting()
+  _ = sitting.press("p\r]{home_key}{example_prices}\r")
+  sitting
+}
+
+test "a second plan doesn't use the room below the step that the first has used" {
+  var sitting = second_night()
+  screen = sitting.press(home_key + right.repeat(5))
+  expect screen.contains("210.00 kr  step 2–5 kW: peaks 6.00, 4.61, 4.38 average 4.99")
+  expect cells(screen, "Step up at") == "6.1 6.1 6.1 6.1 6.1 6.1 6.1 4.4 4.4 4.4 4.4 4.4 4.4 4.4"
+
+  planned = sitting.press("p")
+  expect planned.contains("The car has its 22.0 kWh by 07:00.")
+  expect cells(planned, "January fee").starts_with("210.00 kr")
+  expect cells(planned, "This night").starts_with("87.54 kr")
+
+  night = sitting.app.shown_night()
+  expect night.hours.all(hour => hour.clock >= 12 or night.load(hour) <= 4.3)
+}
+
+test "two nights that raise the fee together both warn of it" {
+  var sitting = second_night()
+  second = sitting.press(down + down + left.repeat(11) + "5.0\r")
+  expect second.contains("Step up: the monthly fee rises by 140.00 kr because of 00:00–01:00.")
+
+  first = sitting.press("[")
+  expect first.contains("Step up: the monthly fee rises by 140.00 kr because of 00:00–05:00.")
+  for screen in [second, first] {
+    expect screen.contains("350.00 kr  step 5–10 kW: peaks 6.00, 6.00, 4.61")
+  }
+}
+
+test "an entered peak replaces the other nights' hours, but not the shown night's" {
+  var sitting = second_night()
+  to_the_15th = "\t" + down.repeat(14)
+  expect sitting.press(to_the_15th + "4.50\r" + shift_tab)
+    .contains("peaks 4.61, 4.50, 4.38 average 4.49")
+  expect sitting.press("[").contains("peaks 6.00, 4.61, 4.38")
+  expect sitting.press("]" + to_the_15th + delete + shift_tab).contains("peaks 6.00, 4.61, 4.38")
+}
+
 const all_keys = [
   up,
   down,
