@@ -23,6 +23,13 @@ pub fn hours_of(evening: Evening) -> List<ClockHour> {
   hours
 }
 
+// Returns when each of a day's hours starts, from midnight to midnight.
+pub fn hours_on(day: Date) -> List<Moment> {
+  midnight = norway.start_of_day(day)
+  next = norway.start_of_day(day.plus_days(1) else panic("no night is near the last date"))
+  List.filled_by((next - midnight).seconds() / 3600, hour => midnight + 1h * hour)
+}
+
 pub fn clock_at(moment: Moment) -> time.Hour { norway.to_local(moment).time.hour }
 
 fn noon_on(date: Date) -> Moment {

@@ -30,3 +30,12 @@ test "every night has the hours that a clock in Norway shows" {
       == model.hours(date).map(hour => (hour.start, hour.clock))
   }
 }
+
+test "a day has the morning of one night and the evening of the next" {
+  year = each(2000, 2027, 2028, 2100, 9998)
+  for date in evening("{year}-01-01").through(evening("{year}-12-31")) {
+    day = morning_after(date)
+    both = model.hours(date) + model.hours(day)
+    expect hours_on(day) == both.filter(hour => hour.day == day).map(hour => hour.start)
+  }
+}

@@ -22,9 +22,12 @@ pub fn family(seed: Int) -> Family {
     household.peaks[shifted(night, days)] = MeteredKw.units(rng.below(900))
   }
 
-  // The nights on either side are filled in too, and mustn't count.
-  busy = F64(one_of(edit rng, [5, 20, 50])) / 100
-  for days in [-1, 0, 1] {
+  // So may the other nights that are filled in. Those next to it share a day with it, and the one
+  // before the first of the month reaches into that month.
+  others = [-1, 1, rng.between(-31, 31), rng.between(-3, 3), -night.day, -365]
+  share = F64(one_of(edit rng, [0, 30, 60, 100])) / 100
+  for days in others.filter(_ => rng.chance(share)) + [0] {
+    busy = F64(one_of(edit rng, [5, 20, 50])) / 100
     for hour in model.hours(shifted(night, days)) {
       household.prices[hour.start] = Ore.units(rng.between(-2000, 30_000))
       household.usage[hour.start] = usage(edit rng, household.home.car.charger, busy)

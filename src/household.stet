@@ -67,6 +67,24 @@ pub proof fn no_entered_peak_is_overlooked(household: Household, evening: Evenin
   }
 }
 
+// Nor is any hour of another night that's stored, unless its day has an entered peak.
+pub proof fn no_other_night_is_overlooked(household: Household, evening: Evening, day: Date) {
+  require not household.peaks.has(day)
+
+  claim if household.night(evening) returns night
+      and bill.current_fees(night) returns fees
+      and calendar.hours_on(day) returns starts {
+    every start in starts {
+      if household.usage.get(start) is some(usage)
+          and night.hours.all(hour => hour.start != start) {
+        every monthly in fees {
+          monthly.allows_for(day, household.home.load(usage).units * 10)
+        }
+      }
+    }
+  }
+}
+
 // Returns what runs in a night's hours until that night is changed.
 fn Household.inherited(self, hours: [ClockHour]) -> List<Usage> {
   evening = @last_night_before(hours[0].start) else return List.filled(hours.size, first_guess)

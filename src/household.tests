@@ -99,8 +99,12 @@ test "the fee for what was entered matches the model's, on any night" (seed: Int
   night = household.night(date)
   hours = model.hours(date)
   expect night.hours.map(hour => night.day_of(hour)) == hours.map(hour => hour.day)
-  expect bill.current_fees(night).map(monthly => monthly.fee)
-    == model.fees(household, hours, model.loads(household, date))
+  expect bill.current_fees(night).map(monthly => monthly.fee) == model.fees(
+    household,
+    model.peaks_without(household, date),
+    hours,
+    model.loads(household, date),
+  )
 }
 
 test "an average is compared with a step in hundredths, with each peak on its own day" {

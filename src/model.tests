@@ -83,10 +83,29 @@ pub fn charged(house: Home, night: [WallHour], usage: [Usage]) -> Int {
   total
 }
 
-// Returns the fee for each month that the hours touch, if they had these loads.
-pub fn fees(household: Household, night: [WallHour], night_loads: [Int]) -> List<Kroner> {
+// Returns each day's peak without one night, in hundredths of a kW.
+pub fn peaks_without(household: Household, evening: Date) -> Map<Date, Int> {
+  left_out = hours(evening)
   var peak_by_day = Map<Date, Int>()
+  for start, usage in household.usage {
+    hour = wall_hour(start)
+    if left_out.has(hour) { continue }
+    peak_by_day[hour.day] = max(peak_by_day.get(hour.day) else 0, load(household.home, usage) * 10)
+  }
+
   for day, peak in household.peaks { peak_by_day[day] = peak.units }
+  peak_by_day
+}
+
+// Returns the fee for each month that the hours touch, if they had these loads. `others` has the
+// peaks without them.
+pub fn fees(
+  household: Household,
+  others: Map<Date, Int>,
+  night: [WallHour],
+  night_loads: [Int],
+) -> List<Kroner> {
+  var peak_by_day = copy others
   for at, hour in night {
     peak_by_day[hour.day] = max(peak_by_day.get(hour.day) else 0, night_loads[at] * 10)
   }

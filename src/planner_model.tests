@@ -13,6 +13,7 @@ import ./units { Kroner, Kw, MeteredKw, Ore }
 // A night to be planned. `open` has the positions of the hours that a plan may rearrange.
 data World {
   family: Family,
+  others: Map<time.Date, Int>,
   now: Moment,
   hours: List<WallHour>,
   entered: List<Usage>,
@@ -27,7 +28,8 @@ fn World.new(take family: Family, now: Moment) -> World {
   is_over = stay.all(at => hours[at].start + 1h <= now)
   open = stay.filter(at => is_over or hours[at].start >= now)
   entered = model.schedule(family.household, family.evening)
-  World { family, now, hours, entered, open }
+  others = model.peaks_without(family.household, family.evening)
+  World { family, others, now, hours, entered, open }
 }
 
 fn World.house(self) -> Home { @family.household.home }
@@ -90,7 +92,7 @@ Outcome is Ordered
 
 fn World.outcome(self, plan: [Usage]) -> Outcome {
   loads = plan.map(usage => model.load(@house(), usage))
-  var bill = model.fees(@family.household, @hours, loads).sum(fee => fee.units * 1000)
+  var bill = model.fees(@family.household, @others, @hours, loads).sum(fee => fee.units * 1000)
   var moved = 0, evening = 0, morning = 0
   for at, load in loads {
     bill += load * (@price(at) else 0).units
@@ -155,6 +157,12 @@ fn tiny_world(edit rng: Rng) -> World {
 
   for _ in 0..rng.below(5) {
     household.peaks[drawn.shifted(evening, rng.between(-3, 2))] = MeteredKw.units(rng.below(90))
+  }
+
+  for _ in 0..rng.below(3) {
+    for hour in model.hours(drawn.shifted(evening, one_of(edit rng, [-2, -1, 1]))) {
+      household.usage[hour.start] = Usage { other: Kw.units(rng.below(8)) }
+    }
   }
 
   // Even the least saving comes before the number of moved hours.

@@ -1,4 +1,5 @@
 // Reads the screen of a drawn household, and compares it with the model's fee.
+import time { Date }
 import ./drawn { Family }
 import ./home { Usage }
 import ./household { Household }
@@ -13,6 +14,7 @@ const whole_grid = (140, 40)
 // The model's view of a night. `idle` has the loads with all three appliances off.
 data Case {
   household: Household,
+  others: Map<Date, Int>,
   hours: List<WallHour>,
   usage: List<Usage>,
   loads: List<Int>,
@@ -23,6 +25,7 @@ fn Case.new(family: Family) -> Case {
   usage = model.schedule(family.household, family.evening)
   Case {
     household: family.household,
+    others: model.peaks_without(family.household, family.evening),
     hours: model.hours(family.evening),
     loads: model.loads(family.household, family.evening),
     idle: usage.map(each_hour => each_hour.other.units),
@@ -32,7 +35,9 @@ fn Case.new(family: Family) -> Case {
 
 fn Case.positions(self) -> List<Int> { List.filled_by(@hours.size, at => at) }
 
-fn Case.fee(self, loads: [Int]) -> Kroner { model.fees(@household, @hours, loads).sum(fee => fee) }
+fn Case.fee(self, loads: [Int]) -> Kroner {
+  model.fees(@household, @others, @hours, loads).sum(fee => fee)
+}
 
 fn Case.added_fee(self, loads: [Int]) -> Kroner { @fee(loads) - @fee(@idle) }
 
@@ -181,7 +186,7 @@ test "the screen has each hour's total, the night's bill and each month's fee" (
 
   fee_lines = screen.lines().filter(line => line.contains(" kr  step "))
   expect fee_lines.map(line => Text(line.words().list()[2]))
-    == model.fees(case.household, case.hours, case.loads).map(fee => fee.text())
+    == model.fees(case.household, case.others, case.hours, case.loads).map(fee => fee.text())
 }
 
 test "the screen and the sheet name just the continuous appliances that have a pause" (seed: Int) {
