@@ -1,22 +1,22 @@
 # Notes
 
 ## Open questions
-- **Should other nights' grids count toward the fee?** They don't, since they're plans and not readings. So until last night's peak is entered under Peaks, tonight's plan may use the same room below a step again, and following both raises the fee with no warning.
 - **Should other use get a step warning too?** It doesn't. A step up is measured against the fee with all three appliances off, so a rise from other use shows in the month's fee, but not in the warning or the night's bill.
 - **Should an overload in an hour that's past stop a plan for the rest of the night?** It does, until that hour is corrected, so that no proposed grid is ever over the fuse.
 
 ## Rules that must always hold
-1. Each day gives at most one peak to my monthly fee, and the fee is the step for the average of the three highest.
+1. Each day gives at most one peak to my monthly fee, however many nights touch it, and no higher one that counts is overlooked. The fee is the step for the average of the three highest.
 2. A proposed plan never takes more than my main fuse allows.
 3. A proposed plan never interrupts an appliance that I marked as continuous, and takes no running time from the others.
 4. If the car can't be charged in time, I'm told how much is missing. A plan only falls short if no plan could do better.
-5. If the appliances' hours push me up a step, I'm warned, and shown which hours do it.
+5. If the appliances' hours push me up a step, given the other nights that count, I'm warned, and shown which hours do it.
 6. The timer settings say just what the grid says.
 7. What I've entered isn't lost or overwritten without my being told.
 
 ## Other rules
 - A grid runs from noon to noon in Norwegian time, in whole hours, and has 23 or 25 when the clocks change. The program opens the one that ends with the next departure.
-- A day's peak is the higher of the one entered for it and its hours in the grid that's shown.
+- A night counts toward the fee once its use has been changed or a plan for it has been accepted, whether it's earlier or later than the one that's shown. Any other night only counts while it's shown. Loads go by the current settings.
+- A day with no entered peak has the highest of its hours in the nights that count. An entered peak is a meter reading, and replaces the other nights' hours, but the shown night's still count if they're higher.
 - An average that's exactly on a step's line is in the higher step. A month with fewer than three peaks averages those that it has.
 - A month's last night has a fee for each of its two months.
 - The main fuse is given as the power that it allows, in kW. Phases aren't modeled, and a load is steady for its hour.

@@ -74,7 +74,7 @@ pub fn current_fees(night: Night) -> List<MonthlyFee> {
       }
   }
 
-  // Each of those was entered for its day, or is in the grid on that day.
+  // Each of those is one that its day has without this night, or is in the grid on that day.
   claim every monthly in result {
     every reading in monthly.counted {
       reading.day.year_month() == monthly.month

@@ -23,6 +23,26 @@ pub fn hours_of(evening: Evening) -> List<ClockHour> {
   hours
 }
 
+// Returns every day of the months that a night touches.
+pub fn days_around(evening: Evening) -> List<Date> {
+  claim every day: Date {
+    result.has(day)
+      == (day.year_month() == evening.year_month()
+        or day.year_month() == morning_after(evening).year_month())
+  }
+
+  morning = morning_after(evening)
+  if morning.year_month() == evening.year_month() { return days_of(evening.year_month()) }
+  days_of(evening.year_month()) + days_of(morning.year_month())
+}
+
+fn days_of(month: YearMonth) -> List<Date> {
+  claim result.size <= 31
+  claim every day: Date { result.has(day) == (day.year_month() == month) }
+
+  month.first_day().through(month.last_day())
+}
+
 // Returns when each of a day's hours starts, from midnight to midnight.
 pub fn hours_on(day: Date) -> List<Moment> {
   midnight = norway.start_of_day(day)

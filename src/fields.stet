@@ -32,10 +32,8 @@ pub const of_home: List<Field> = [
   :setting(:fuse),
 ]
 
-// Returns a field for every day of the months that the night touches.
 pub fn of_peaks(evening: Evening) -> List<Field> {
-  last = calendar.morning_after(evening).year_month().last_day()
-  evening.with_day(1).through(last).map(day => Field.peak(day))
+  calendar.days_around(evening).map(day => Field.peak(day))
 }
 
 pub fn of_tariff(tariff: Tariff) -> List<Field> {

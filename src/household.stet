@@ -8,7 +8,7 @@ import ./home { Home, Usage }
 import ./night { Hour, Night }
 import ./peaks { Reading }
 import ./tariff { Tariff }
-import ./units { Peak, Price }
+import ./units { Peak, Price, as_peak }
 
 // An hour is known by the moment when it starts, since its time on the clock may come twice.
 pub data Household {
@@ -28,10 +28,19 @@ pub fn Household.new() -> Household { Household { home: Home.typical(), tariff: 
 pub fn Household.night(self, evening: Evening) -> Night {
   claim result.evening == evening and result.home == @home and result.tariff == @tariff
 
-  // The past peaks are those that were entered, with none missing from the night's months.
-  claim every reading in result.past_peaks { @peaks.get(reading.day) == reading.peak }
+  // The past peaks are just those that the days of the night's months have without it.
+  claim every reading in result.past_peaks {
+    @is_peak_without(result.hours, reading.day, reading.peak)
+  }
+
   claim every day, peak in @peaks {
     if result.touches(day.year_month()) { result.past_peaks.has(Reading { day, peak }) }
+  }
+
+  claim every day: Date {
+    if result.touches(day.year_month()) and @is_in_other_night(result.hours, day) {
+      result.past_peaks.any(reading => reading.day == day)
+    }
   }
 
   // Each hour has the price and the use that were entered for it.
@@ -42,21 +51,56 @@ pub fn Household.night(self, evening: Evening) -> Night {
 
   clock_hours = calendar.hours_of(evening)
   inherited = @inherited(clock_hours)
-  months = [evening.year_month(), calendar.morning_after(evening).year_month()]
-  Night {
-    evening,
-    hours: List.filled_by(clock_hours.size, at => {
-      ClockHour { start, clock } = clock_hours[at]
-      Hour { start, clock, price: @prices.get(start), usage: @usage.get(start) else inherited[at] }
-    }),
-    home: @home,
-    tariff: @tariff,
-    past_peaks: @peaks.filter_map((day, peak) => if months.has(day.year_month()) {
-      Reading { day, peak }
-    } else {
-      none
-    }),
+  hours = List.filled_by(clock_hours.size, at => {
+    ClockHour { start, clock } = clock_hours[at]
+    Hour { start, clock, price: @prices.get(start), usage: @usage.get(start) else inherited[at] }
+  })
+
+  past_peaks = @peaks_without(hours, calendar.days_around(evening))
+  Night { evening, hours, home: @home, tariff: @tariff, past_peaks }
+}
+
+fn Household.peaks_without(self, shown: [Hour], days: [Date]) -> List<Reading> {
+  claim every reading in result { @is_peak_without(shown, reading.day, reading.peak) }
+  claim every day in days {
+    if @peaks.has(day) or @is_in_other_night(shown, day) {
+      result.any(reading => reading.day == day)
+    }
   }
+
+  days.filter_map(day => @peak_without(shown, day).map(peak => Reading { day, peak }))
+}
+
+// Returns the peak that a day has apart from one night's hours. An entered peak is a meter reading,
+// so it replaces what the other nights have.
+fn Household.peak_without(self, shown: [Hour], day: Date) -> Peak? {
+  claim (result is not none) == (@peaks.has(day) or @is_in_other_night(shown, day))
+  claim if result is some(peak) { @is_peak_without(shown, day, peak) }
+
+  if @peaks.get(day) is some(entered) { return entered }
+  calendar.hours_on(day)
+    .filter(start => shown.all(hour => hour.start != start))
+    .filter_map(start => @usage.get(start).map(usage => as_peak(@home.load(usage))))
+    .max()
+}
+
+// Whether it's the day's entered peak, or with none entered, its highest hour in the other nights.
+spec fn Household.is_peak_without(self, shown: [Hour], day: Date, peak: Peak) -> Bool {
+  if @peaks.get(day) is some(entered) { return peak == entered }
+  (any start in calendar.hours_on(day) { @hundredths_outside(shown, start) == some(peak.units) })
+    and every start in calendar.hours_on(day) {
+      if @hundredths_outside(shown, start) is some(load) { load <= peak.units }
+    }
+}
+
+spec fn Household.is_in_other_night(self, shown: [Hour], day: Date) -> Bool {
+  any start in calendar.hours_on(day) { @hundredths_outside(shown, start) is not none }
+}
+
+// The load of an hour that's stored, unless it's one of those that are shown.
+spec fn Household.hundredths_outside(self, shown: [Hour], start: Moment) -> Int? {
+  if shown.any(hour => hour.start == start) { return none }
+  @home.load(try @usage.get(start)).units * 10
 }
 
 pub proof fn no_entered_peak_is_overlooked(household: Household, evening: Evening) {
@@ -83,6 +127,14 @@ pub proof fn no_other_night_is_overlooked(household: Household, evening: Evening
       }
     }
   }
+
+  night = household.night(evening)
+  prove every start in calendar.hours_on(day) {
+    if night.touches(day.year_month())
+        and household.hundredths_outside(night.hours, start) is some(load) {
+      night.past_peaks.any(reading => reading.day == day and reading.peak.units >= load)
+    }
+  }
 }
 
 // Returns what runs in a night's hours until that night is changed.
@@ -97,7 +149,8 @@ fn Household.last_night_before(self, limit: Moment) -> Evening? {
   calendar.night_of(latest)
 }
 
-// Every hour is stored, so that a later change to an earlier night can't alter this one.
+// Every hour is stored, so that a later change to an earlier night can't alter this one. From then
+// on, the night counts toward the fee even when another is shown.
 pub fn Household.set_schedule(edit self, evening: Evening, schedule: [Usage]) {
   for position, hour in calendar.hours_of(evening) { @usage[hour.start] = schedule[position] }
 }

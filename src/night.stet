@@ -8,7 +8,8 @@ import ./units { Kw, Load, Price }
 
 pub data Hour { start: Moment, clock: time.Hour, price: Price?, usage: Usage }
 
-// They come from a Map, which can't hold more. The limit shows that a fee can always be worked out.
+// The peaks that the days have without this night, whether they're entered or from other nights,
+// earlier or later. The limit shows that a fee can always be worked out.
 pub type PastPeaks = List<Reading> where it.size < 1 << 32
 
 pub data Night {

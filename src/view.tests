@@ -24,7 +24,10 @@ test "the grid shows the bill, and marks the hours that raise the fee or would" 
   expect screen.lines().has(" ".repeat(56) + "STEP STEP STEP")
   expect screen.contains("the monthly fee rises by 140.00 kr because of 02:00–05:00.")
   expect screen.contains("350.00 kr  step 5–10 kW: peaks 10.40, 4.61, 4.38 average 6.46")
-  expect cells(screen_after("]"), "Car").starts_with("△ △")
+
+  // The next night would only raise the fee if this one hadn't already.
+  expect cells(screen_after("]"), "Car").starts_with("· ·")
+  expect cells(screen_after(down + down + right.repeat(9) + "0 0 0\r]"), "Car").starts_with("△ △")
 }
 
 test "the grid scrolls to follow the cursor, which stops at the edges" {
