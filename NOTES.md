@@ -15,7 +15,7 @@
 
 ## Other rules
 - A grid runs from noon to noon in Norwegian time, in whole hours, and has 23 or 25 when the clocks change. The program opens the one that ends with the next departure.
-- A night counts toward the fee once its use has been changed or a plan for it has been accepted, whether it's earlier or later than the one that's shown. Any other night only counts while it's shown. Loads go by the current settings.
+- A night counts toward the fee once its use has been changed or a plan for it has been accepted, whether it's earlier or later than the one that's shown. Any other night only counts while it's shown, even after a key that left its use as it was. Loads go by the current settings.
 - A day with no entered peak has the highest of its hours in the nights that count. An entered peak is a meter reading, and replaces the other nights' hours, but the shown night's still count if they're higher.
 - An average that's exactly on a step's line is in the higher step. A month with fewer than three peaks averages those that it has.
 - A month's last night has a fee for each of its two months.

@@ -123,7 +123,12 @@ fn App.switch(edit self, appliance: Appliance, is_on: Bool) {
 fn App.set_usage(edit self, usage: Usage) {
   var schedule = @night().schedule()
   schedule[@cursor.hour] = usage
-  @household.set_schedule(@evening, schedule)
+  @change_schedule(schedule)
+}
+
+// A key that changes nothing mustn't make a night count toward the fee.
+fn App.change_schedule(edit self, schedule: List<Usage>) {
+  if schedule != @night().schedule() { @household.set_schedule(@evening, schedule) }
 }
 
 // Enters the draft. One with a mistake changes nothing, and stays to be corrected.
@@ -168,7 +173,7 @@ fn App.enter_cells(edit self, typed: Str) {
     }
   }
 
-  @household.set_schedule(@evening, schedule)
+  @change_schedule(schedule)
   @move(hours: words.size)
 }
 

@@ -230,6 +230,28 @@ test "an entered peak replaces the other nights' hours, but not the shown night'
   expect sitting.press("]" + to_the_15th + delete + shift_tab).contains("peaks 6.00, 4.61, 4.38")
 }
 
+test "a night only counts from elsewhere once its use is changed or its plan is accepted" {
+  (keys, counts) = each(
+    ("", false),
+    ("p" + escape, false),
+    (down + down + delete, false),  // The car is off already.
+    (down + "1.2\r", false),        // That's the number that it has inherited.
+    (down + " ", false),
+    (down + "1.3\r", true),
+    (down + down + " ", true),
+    ("p\r", true),
+  )
+  var sitting = second_night()
+  _ = sitting.press(keys)
+  _ = sitting.press("[")
+  friday = example.evening.with_day(16)
+  expect sitting.app.night().past_peaks.any(reading => reading.day == friday) == counts
+}
+
+test "the other nights' loads go by the current settings" {
+  expect screen_after("]\t\t" + down.repeat(6) + "3\r\t\t\t").contains("peaks 11.40, 4.61, 4.38")
+}
+
 const all_keys = [
   up,
   down,
