@@ -21,7 +21,7 @@ A full-screen terminal program for a Norwegian household. It weighs cheap hours 
     tmp/main cabin.json --night 2027-01-31  # another file, and another night
     tmp/main --example --timers             # just print the timer settings
 
-Tab goes through the pages, and Help explains the keys. A new file starts with made-up settings and fees, so fill in Home, Fee steps and this month's Peaks first. Every night that you've changed or planned counts toward the fee. In the Grid, type or paste the prices, and switch appliances with Space. Then p proposes a plan, Enter accepts it, and q prints the timers. The screen suits 80 by 24 or more.
+Tab goes through the pages, and Help explains the keys. A new file starts with made-up settings and fees, so fill in Home, Fee steps and this month's Peaks first. Every night that you've changed or planned counts toward the fee, and Peaks shows what each day has from those grids. Enter a day's peak only once the day is over, since it replaces the other nights' hours for that day. In the Grid, type or paste the prices, and switch appliances with Space. Then p proposes a plan, Enter accepts it, and q prints the timers. The screen suits 80 by 24 or more.
 
 ## How sure it is
 

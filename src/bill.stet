@@ -130,6 +130,14 @@ fn readings_with(night: Night, tonight: DailyPeaks) -> List<Reading> {
   ]
 }
 
+// Returns the peak that a day has with the grid as it stands, if it has one.
+pub fn peak_on(night: Night, day: time.Date) -> units.Peak? {
+  readings_with(night, daily_peaks(night))
+    .filter(reading => reading.day == day)
+    .map(reading => reading.peak)
+    .max()
+}
+
 fn monthly_fee(tariff: Tariff, readings: [Reading], month: YearMonth) -> MonthlyFee {
   // The fee is that of the step for the peaks that count, and those are all on different days.
   claim result.month == month and result.counted == counted_peaks(readings, month)

@@ -7,6 +7,7 @@ import ./calendar
 import ./fields { Field, Setting }
 import ./home { Home }
 import ./household { Household }
+import ./night { Night }
 import ./palette
 
 data Line { title: Text, value: Text, unit: Text = "", remark: Text = "" }
@@ -14,19 +15,19 @@ data Line { title: Text, value: Text, unit: Text = "", remark: Text = "" }
 pub fn show(edit app: App) {
   night = app.night()
   fees = bill.current_fees(night)
-  lines = app.fields().map(field => line_for(field, app.household, fees))
+  lines = app.fields().map(field => line_for(field, app.household, night, fees))
   selected = ui.list(app.page.name, lines.size, app.selected, takes_focus: false, position => {
     line = lines[position]
     text = " {line.title.pad_end(26)}{line.value.pad_start(8)} {line.unit.pad_end(5)}{line.remark}"
-    ui.label(text, style: if line.remark.is_empty() { palette.plain } else { palette.strong })
+    ui.label(text, style: if line.remark.starts_with("◂") { palette.strong } else { palette.plain })
   })
 
   if app.draft is none { app.selected = selected }
 }
 
-fn line_for(field: Field, household: Household, fees: [MonthlyFee]) -> Line {
+fn line_for(field: Field, household: Household, night: Night, fees: [MonthlyFee]) -> Line {
   match field {
-    :peak(day) => peak_line(day, household, fees)
+    :peak(day) => peak_line(day, household, night, fees)
     :setting(setting) => setting_line(setting, household.home)
     :continuous(appliance) => Line {
       title: "{appliance.title} is continuous",
@@ -45,10 +46,12 @@ fn line_for(field: Field, household: Household, fees: [MonthlyFee]) -> Line {
   }
 }
 
-fn peak_line(day: Date, household: Household, fees: [MonthlyFee]) -> Line {
+fn peak_line(day: Date, household: Household, night: Night, fees: [MonthlyFee]) -> Line {
   entered = household.peaks.get(day)
   counted = fees.flat_map(monthly => monthly.counted)
   remark = match counted.first_where(reading => reading.day == day) {
+    none if entered is none and bill.peak_on(night, day) is some(peak) =>
+      "  {peak} kW from the grid"
     none => ""
     some(reading) if entered == reading.peak => "◂ counts"
     some(reading) => "◂ counts, with {reading.peak} kW from the grid"
@@ -78,7 +81,7 @@ fn setting_line(setting: Setting, house: Home) -> Line {
 }
 
 pub table hint(field: Field) -> Str {
-  :peak(_)                        => "Type the day's highest hourly use, as your grid company reports it."
+  :peak(_)                        => "Enter a day's peak only once the day is over, as your grid company reports it."
   :setting(:fuse)                 => "Type the fuse in kW: 40 A at 230 V is 9.2, and 63 A is 14.4."
   :setting(:need)                 => "Type the kWh to charge before the car leaves, including losses."
   :setting(:arrival | :departure) => "Type a whole hour, such as 7 or 17."

@@ -7,7 +7,7 @@ import ./model { WallHour }
 import ./sitting { Sitting }
 import ./tariff
 import ./timers
-import ./units { Kroner, Kw }
+import ./units { Kroner, Kw, MeteredKw }
 
 const whole_grid = (140, 40)
 
@@ -187,6 +187,29 @@ test "the screen has each hour's total, the night's bill and each month's fee" (
   fee_lines = screen.lines().filter(line => line.contains(" kr  step "))
   expect fee_lines.map(line => Text(line.words().list()[2]))
     == model.fees(case.household, case.others, case.hours, case.loads).map(fee => fee.text())
+}
+
+test "Peaks has each day's entered peak, or else the one from the grids" (seed: Int) {
+  family = drawn.family(seed)
+  case = Case(family)
+  var sitting = Sitting.of(family, (80, 70))
+  lines = sitting.press("\t").lines().filter(line => line.contains(" kW"))
+  expect lines.size >= 28
+  for position, line in lines {
+    day = drawn.shifted(family.evening.with_day(1), position)
+    if family.household.peaks.get(day) is some(entered) {
+      expect line.contains(" {entered} kW")
+      continue
+    }
+
+    var from_grids =
+      case.positions().filter(at => case.hours[at].day == day).map(at => case.loads[at] * 10)
+    if case.others.get(day) is some(other) { from_grids.push(other) }
+    expect match from_grids.max() {
+      some(peak) => line.contains(" {MeteredKw.units(peak)} kW from the grid")
+      none => line.trim().ends_with("– kW")
+    }
+  }
 }
 
 test "the screen and the sheet name just the continuous appliances that have a pause" (seed: Int) {

@@ -230,6 +230,20 @@ test "an entered peak replaces the other nights' hours, but not the shown night'
   expect sitting.press("]" + to_the_15th + delete + shift_tab).contains("peaks 6.00, 4.61, 4.38")
 }
 
+test "Peaks shows what each day has from the grids, and saves none of it as entered" {
+  var sitting = second_night()
+  sitting.session.resize((80, 40))  // The month fits, with no scroll bar.
+  screen = sitting.press("\t")
+  expect cells(screen, " Wed 14 Jan") == "– kW 3.90 kW from the grid"
+  expect cells(screen, " Thu 15 Jan") == "– kW ◂ counts, with 6.00 kW from the grid"
+  expect cells(screen, " Sat 17 Jan") == "– kW"
+  expect screen.contains(
+    "Enter a day's peak only once the day is over, as your grid company reports it."
+  )
+  expect sitting.app.household.peaks == example.family().peaks
+  expect cells(sitting.press(down.repeat(13) + "3\r"), " Wed 14 Jan") == "3.00 kW"
+}
+
 test "a night only counts from elsewhere once its use is changed or its plan is accepted" {
   (keys, counts) = each(
     ("", false),
