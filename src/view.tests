@@ -1,9 +1,11 @@
 import json
+import time
 import ./example
 import ./household
 import ./plan_rules
 import ./storage
-import ./helpers { moment }
+import ./timers
+import ./helpers { at, moment }
 import ./sitting { Sitting, delete, down, end_key, escape, home_key, left, right, shift_tab, up }
 
 fn screen_after(keys: Str) -> Text {
@@ -148,6 +150,44 @@ test "the screen says why there's no plan" {
   expect screen_after("]p").contains("No plan: the car is plugged in at 17:00, which has no price")
   screen = screen_after(down + "15\rp")
   expect screen.contains("No plan: the fuse is overloaded at 17:00") and screen.contains("FUSE")
+}
+
+// Enters 15 kW of other use in one of the example's hours, and sets the time.
+fn overloaded(clock: time.Hour, now: Str) -> Sitting {
+  var sitting = Sitting()
+  sitting.now = moment("2026-01-{now}:00+01:00")
+  _ = sitting.press(home_key + down + right.repeat(at(clock)) + "15\r")
+  sitting
+}
+
+test "an overload that's past doesn't stop a plan, and is still shown" {
+  var sitting = overloaded(13, now: "15T03:52")
+  screen = sitting.press("p")
+  expect screen.contains("Proposed plan from 04:00") and screen.contains("FUSE")
+  expect screen.contains("peaks 15.00, ")
+
+  _ = sitting.press("\r")
+  night = sitting.app.night()
+  expect night.hours[at(2)..].map(hour => hour.usage.car) == [7.4, 7.4, 7.2, 0, 0, 0, 0, 0, 0, 0]
+  for page in [screen, timers.sheet(night)] {
+    expect page.contains("The car has its 22.0 kWh by 07:00.")
+    expect page.contains("Over the 14.4 kW main fuse at 13:00–14:00.")
+  }
+}
+
+test "an overload stops a plan until its hour has ended, and again once the night is over" {
+  (clock, now, has_plan) = each(
+    (3, "15T03:52", false),
+    (5, "15T03:52", false),
+    (13, "14T13:30", false),
+    (13, "14T14:00", true),
+    (13, "15T06:59", true),
+    (13, "15T07:00", false),
+    (13, "15T08:00", false),
+  )
+  var sitting = overloaded(clock, now)
+  refusal = "No plan: the fuse is overloaded at {clock.zero_pad(2)}:00"
+  expect sitting.press("p").contains(if has_plan { "use this plan" } else { refusal })
 }
 
 test "a number may begin with its decimal mark" {
