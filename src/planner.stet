@@ -78,6 +78,9 @@ pub fn propose(night: Night, now: Moment) -> List<Usage> {
     every plan: List<Usage> { not keeps_the_rules(night, open_hours(night, now), plan) }
   }
 
+  // What's past is never the reason, since nobody can mend it.
+  claim if fails Refusal.over_fuse(hour) { not is_past(night, hour, now) }
+
   window = open_hours(night, now)
   if night.hours[window.start..window.end].first_where(hour => hour.price is none) is some(hour) {
     fail Refusal.no_price(hour)
@@ -91,6 +94,12 @@ pub fn propose(night: Night, now: Moment) -> List<Usage> {
   plan = search(night, window, bill.daily_peaks(fixed)) else fail Refusal.no_room
   if not keeps_the_rules(night, window, plan) { panic("the search broke a rule") }
   plan
+}
+
+// Whether an hour has ended, in a night that isn't over.
+spec fn is_past(night: Night, hour: Hour, now: Moment) -> Bool {
+  hour.start + 1h <= now
+    and any other in night.hours[..open_hours(night, now).end] { other.start + 1h > now }
 }
 
 fn without_movable(night: Night, window: Window) -> Night {

@@ -10,7 +10,8 @@ import ./planner
 import ./tariff { Step, Tariff }
 import ./units { Kroner, Kw, MeteredKw, Ore }
 
-// A night to be planned. `open` has the positions of the hours that a plan may rearrange.
+// A night to be planned. `open` has the positions of the hours that a plan may rearrange, and
+// `past` those that may be over the fuse.
 data World {
   family: Family,
   others: Map<time.Date, Int>,
@@ -18,6 +19,7 @@ data World {
   hours: List<WallHour>,
   entered: List<Usage>,
   open: List<Int>,
+  past: List<Int>,
 }
 
 fn World.new(take family: Family, now: Moment) -> World {
@@ -27,9 +29,11 @@ fn World.new(take family: Family, now: Moment) -> World {
     .filter(at => model.is_plugged_in(family.household.home, hours[at]))
   is_over = stay.all(at => hours[at].start + 1h <= now)
   open = stay.filter(at => is_over or hours[at].start >= now)
+  past =
+    List.filled_by(hours.size, at => at).filter(at => not is_over and hours[at].start + 1h <= now)
   entered = model.schedule(family.household, family.evening)
   others = model.peaks_without(family.household, family.evening)
-  World { family, others, now, hours, entered, open }
+  World { family, others, now, hours, entered, open, past }
 }
 
 fn World.house(self) -> Home { @family.household.home }
@@ -61,6 +65,10 @@ fn World.switchings(self, at: Int) -> List<Usage> {
     )
 }
 
+fn World.breaks_the_fuse(self, at: Int, usage: Usage) -> Bool {
+  not @past.has(at) and model.load(@house(), usage) > @house().fuse.units
+}
+
 fn World.is_allowed(self, plan: [Usage]) -> Bool {
   car = @house().car
   kept = @kept()
@@ -72,7 +80,7 @@ fn World.is_allowed(self, plan: [Usage]) -> Bool {
       usage == kept[at]
     }
 
-    if not fits or model.load(@house(), usage) > @house().fuse.units { return false }
+    if not fits or @breaks_the_fuse(at, usage) { return false }
   }
 
   // A run that's under way as the open hours begin is the one run that a continuous car may have.
@@ -245,7 +253,7 @@ fn World.most_charge(self) -> Int? {
   for at in 0..@hours.size {
     var next = Map<Progress, Int>()
     for usage in if @open.has(at) { @with_and_without_car(at) } else { [kept[at]] } {
-      if model.load(@house(), usage) > @house().fuse.units { continue }
+      if @breaks_the_fuse(at, usage) { continue }
       for so_far, charge in fullest {
         is_charging = usage.car > 0
         runs = if at < (@open.first() else at + 1) {
