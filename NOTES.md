@@ -2,11 +2,11 @@
 
 ## Open questions
 - **Should other use get a step warning too?** It doesn't. A step up is measured against the fee with all three appliances off, so a rise from other use shows in the month's fee, but not in the warning or the night's bill.
-- **Should an overload in an hour that's past stop a plan for the rest of the night?** It does, until that hour is corrected, so that no proposed grid is ever over the fuse.
+- **Should a plan keep charging that was entered for a past hour when the car wasn't plugged in?** It drops it, as in any other hour, since the car can't have taken it. If that charging was what overloaded the hour, its FUSE mark and its peak go with it.
 
 ## Rules that must always hold
 1. Each day gives at most one peak to my monthly fee, however many nights touch it, and no higher one that counts is overlooked. The fee is the step for the average of the three highest.
-2. A proposed plan never takes more than my main fuse allows.
+2. A proposed plan never takes more than my main fuse allows in an hour that hasn't ended.
 3. A proposed plan never interrupts an appliance that I marked as continuous, and takes no running time from the others.
 4. If the car can't be charged in time, I'm told how much is missing. A plan only falls short if no plan could do better.
 5. If the appliances' hours push me up a step, given the other nights that count, I'm warned, and shown which hours do it.
@@ -28,7 +28,8 @@
 - While the car is plugged in, a plan keeps the hours that have begun, and counts their charge. A continuous car that's charging goes on or stops for good, but one that has already stopped may get one new run, with the warning of a pause. A night that's over is planned whole.
 - Charging while the car isn't plugged in doesn't count toward its need, and a plan drops it.
 - If the charger's settings have changed since an hour was entered, the car counts as getting no more than its highest power, and nothing below its lowest. The bill and the fuse still go by what was entered, and a warning names those hours.
-- There's no plan if one of its hours has no price, or if the fuse would be overloaded in any hour even without the charging that's still to be planned. The screen says why.
+- There's no plan if one of its hours has no price, or if the fuse would be overloaded even without the charging that's still to be planned. The screen says why.
+- An overload in an hour that has ended doesn't stop a plan, unless the car has left, so that the night is over. The plan adds nothing to that hour, its peak still counts, and its FUSE mark and warning stay.
 - A crowded screen may cut a warning's list of hours short. The printed sheet has them all.
 - A night that hasn't been changed has the latest earlier night's other use, water heater and dishwasher, and no charging. When the clocks change, each run keeps its length, so it may end an hour earlier or later. With no earlier night, other use is 1 kW.
 - A higher step never has a lower fee. Setting one fee moves any other that would be out of order, and the screen says what those were.

@@ -32,13 +32,13 @@ Tab goes through the pages, and Help explains the keys. A new file starts with m
 - The shortfall is what the car needs, less what the grid gives it while it's plugged in, as far as the charger can give that. The printed sheet's text states it, and the Grid page hands it to the screen. That it fits there, and that the sheet is printed at the end, is only tested.
 - There's a warning whenever a continuous appliance has a pause in the grid, even one that was entered by hand. That it names the right appliance is only tested.
 - Each appliance's list of timers runs just what the grid has, and leaves nothing on. Writing them out, with their times, is only tested.
-- The hours that a plan may use run from the first that hasn't begun with the car plugged in, until the car leaves, and a night that's over is planned whole. A plan is only refused for a missing price if one of them has none, and for an overloaded hour if no plan could keep the fuse.
+- The hours that a plan may use run from the first that hasn't begun with the car plugged in, until the car leaves, and a night that's over is planned whole. A plan is only refused for a missing price if one of them has none, and for an overloaded hour if no plan could keep the fuse there. That's never an hour that has ended, unless the night is over.
 - The program only reaches its file through the code that loads and saves it.
 
 These say nothing of a call that panics or never ends.
 
 **Checked on every call**
-- A plan stays within the main fuse in every hour, leaves a continuous water heater or dishwasher alone, doesn't pause a continuous car in the hours that it plans, and gives the water heater and the dishwasher all their hours. It's proved that the planner returns no plan that fails this check. Putting an accepted plan in the grid is only tested.
+- A plan stays within the main fuse in every hour that hasn't ended, and in all of a night that's over. It adds nothing to the other hours, leaves a continuous water heater or dishwasher alone, doesn't pause a continuous car in the hours that it plans, and gives the water heater and the dishwasher all their hours. It's proved that the planner returns no plan that fails this check. Putting an accepted plan in the grid is only tested.
 
 **Only tested**
 

@@ -5,7 +5,7 @@ import ./fields { Field }
 import ./home { Appliance, Usage }
 import ./household { Household }
 import ./night { Hour, Night }
-import ./plan_rules { Window, open_hours }
+import ./plan_rules { Window, keeps_the_rules, open_hours }
 import ./planner
 import ./units
 
@@ -201,10 +201,13 @@ pub fn App.propose(edit self, now: Moment) {
   @proposal = Proposal { plan, window: open_hours(night, now) }
 }
 
-// A plan that was left on the screen may count on an hour that has since begun.
+// A plan that was left on the screen may count on an hour that has since begun, or be for a night
+// that's now over.
 pub fn App.accept(edit self, now: Moment) {
   proposal = @proposal.take() else return
-  if proposal.window == open_hours(@night(), now) {
+  night = @night()
+  window = open_hours(night, now)
+  if window.start == proposal.window.start and keeps_the_rules(night, window, proposal.plan) {
     @household.set_schedule(@evening, proposal.plan)
     @message = "The plan is in the grid. Press q to print its timer settings."
   } else {

@@ -2,8 +2,11 @@
 import ./home { Usage, comes_before }
 import ./night { Hour, Night }
 
-// The positions of the hours that a plan may rearrange.
-pub data Window { start: Size, end: Size } where start <= end
+// The positions of the hours that a plan may rearrange, and the time when it's made. There's no
+// time for a night that's over, since that's planned as if it hadn't begun.
+pub data Window { start: Size, end: Size, now: Moment? } where start <= end
+
+pub fn Window.has_ended(self, hour: Hour) -> Bool { @now is some(now) and hour.start + 1h <= now }
 
 // Returns the hours when the car is plugged in, less those that have begun. A night that's over is
 // planned whole, to show what could have been done.
@@ -30,7 +33,7 @@ pub fn open_hours(night: Night, now: Moment) -> Window {
   start = night.hours[..end].find_where(
     hour => night.is_plugged_in(hour) and (is_over or hour.start >= now)
   )
-  Window { start: start else end, end }
+  Window { start: start else end, end, now: if is_over { none } else { now } }
 }
 
 spec fn has_left(night: Night, hour: Hour) -> Bool {
@@ -52,10 +55,13 @@ pub fn outside_window(night: Night, hour: Hour) -> Usage {
 pub fn keeps_the_rules(night: Night, window: Window, plan: [Usage]) -> Bool {
   plan.size == night.hours.size
     and window.end <= plan.size
-    and plan.all(usage => is_within_fuse(night.home, usage))
+    and every at, usage in plan {
+      window.has_ended(night.hours[at]) or is_within_fuse(night.home, usage)
+    }
     and every at, usage in plan {
       if window.start <= at < window.end {
-        may_replace(night.home, night.hours[at].usage, usage)
+        not window.has_ended(night.hours[at])
+          and may_replace(night.home, night.hours[at].usage, usage)
       } else {
         usage == outside_window(night, night.hours[at])
       }

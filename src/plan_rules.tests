@@ -38,6 +38,18 @@ test "the check refuses a pause in a charge that's under way" {
   var night = busy_night()
   for clock in [1, 3] { night.hours[at(clock)].usage.car = 2 }
   window = open_hours(night, moment("2027-01-09T01:10:00+01:00"))
-  expect window == Window { start: at(2), end: at(7) }
+  expect window.start == at(2) and window.end == at(7)
   expect not keeps_the_rules(night, window, night.schedule())
+}
+
+test "the check only lets an overload be once its hour has ended, and lets nothing be added to it" {
+  var night = busy_night()
+  night.hours[at(18)].usage.other = 10
+  ended = moment("2027-01-08T19:00:00+01:00")
+  var plan = night.schedule()
+  expect keeps_the_rules(night, open_hours(night, ended), plan)
+  expect not keeps_the_rules(night, open_hours(night, ended - 1ms), plan)
+
+  plan[at(18)].car = 2
+  expect not keeps_the_rules(night, open_hours(night, ended), plan)
 }

@@ -35,9 +35,17 @@ data PeakRange { low: DailyPeaks, high: DailyPeaks, plan: List<Usage>, bound: Sc
 pub fn propose(night: Night, now: Moment) -> List<Usage> {
   claim if succeeds { keeps_the_rules(night, open_hours(night, now), result) }
 
-  // The grid with the plan in it never overloads the fuse.
+  // The grid with the plan in it never overloads the fuse, except in an hour that's past. That
+  // stays as it was, apart from any charging for which the car wasn't there.
   claim if succeeds {
-    every usage in result { night.home.load(usage) <= night.home.fuse }
+    every at, hour in night.hours {
+      if is_past(night, hour, now) {
+        result[at]
+          == Usage { ..hour.usage, car: if night.is_plugged_in(hour) { hour.usage.car } else { 0 } }
+      } else {
+        night.home.load(result[at]) <= night.home.fuse
+      }
+    }
   }
 
   // No hour is taken from a continuous water heater or dishwasher.
@@ -87,7 +95,8 @@ pub fn propose(night: Night, now: Moment) -> List<Usage> {
   }
 
   fixed = without_movable(night, window)
-  if fixed.hours.first_where(hour => fixed.is_over_fuse(hour)) is some(hour) {
+  if fixed.hours.first_where(hour => fixed.is_over_fuse(hour) and not window.has_ended(hour))
+      is some(hour) {
     fail Refusal.over_fuse(hour)
   }
 
@@ -103,11 +112,11 @@ spec fn is_past(night: Night, hour: Hour, now: Moment) -> Bool {
 }
 
 fn without_movable(night: Night, window: Window) -> Night {
-  // No plan can use less in any hour, so an overload here rules them all out.
+  // No plan can use less in any hour, so an overload that hasn't ended rules them all out.
   claim result.hours.size == night.hours.size and result.home == night.home
   claim every plan: List<Usage> {
     if keeps_the_rules(night, window, plan) {
-      every hour in result.hours { not result.is_over_fuse(hour) }
+      every hour in result.hours { window.has_ended(hour) or not result.is_over_fuse(hour) }
     }
   }
 
@@ -122,7 +131,9 @@ fn without_movable(night: Night, window: Window) -> Night {
 }
 
 fn search(night: Night, window: Window, lowest: DailyPeaks) -> List<Usage>? {
-  highest = DailyPeaks { evening: night.home.fuse, morning: night.home.fuse }
+  // An hour that has ended may have left its day's peak above the fuse.
+  fuse = night.home.fuse
+  highest = DailyPeaks { evening: max(lowest.evening, fuse), morning: max(lowest.morning, fuse) }
   cheapest = try schedule.best_under(night, window, highest)
   var ranges: List<PeakRange> = [PeakRange(night, lowest, highest, cheapest)]
   loop {

@@ -152,11 +152,12 @@ test "the screen says why there's no plan" {
   expect screen.contains("No plan: the fuse is overloaded at 17:00") and screen.contains("FUSE")
 }
 
-// Enters 15 kW of other use in one of the example's hours, and sets the time.
+// Enters 15 kW of other use in one of the example's hours, leaves the cursor there, and sets
+// the time.
 fn overloaded(clock: time.Hour, now: Str) -> Sitting {
   var sitting = Sitting()
   sitting.now = moment("2026-01-{now}:00+01:00")
-  _ = sitting.press(home_key + down + right.repeat(at(clock)) + "15\r")
+  _ = sitting.press(home_key + down + right.repeat(at(clock)) + "15\r" + left)
   sitting
 }
 
@@ -188,6 +189,18 @@ test "an overload stops a plan until its hour has ended, and again once the nigh
   var sitting = overloaded(clock, now)
   refusal = "No plan: the fuse is overloaded at {clock.zero_pad(2)}:00"
   expect sitting.press("p").contains(if has_plan { "use this plan" } else { refusal })
+}
+
+test "a plan that passed over an overload can be accepted until its first hour begins" {
+  var sitting = overloaded(13, now: "14T14:00")
+  _ = sitting.press("p")
+  (now, message) = each(
+    ("14T17:00", "The plan is in the grid."),
+    ("14T17:01", "here's a new plan"),
+    ("15T08:00", "No plan: the fuse is overloaded at 13:00"),
+  )
+  sitting.now = moment("2026-01-{now}:00+01:00")
+  expect sitting.press("\r").contains(message)
 }
 
 test "a number may begin with its decimal mark" {
