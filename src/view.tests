@@ -1,5 +1,6 @@
 import json
 import time
+import ./drawn
 import ./example
 import ./household
 import ./plan_rules
@@ -105,6 +106,26 @@ test "hours whose other use raises the fee aren't said to leave it alone" {
   expect sitting.press(down + down + right.repeat(9) + "0 0 0\r").contains("210.00 kr  step 2–5")
   screen = sitting.press(up + "9\r")
   expect screen.contains("350.00 kr  step 5–10") and not screen.contains("These hours don't raise")
+}
+
+test "other use that costs a step by itself is warned of, and isn't put down to the appliances" {
+  var sitting = Sitting()
+  screen = sitting.press(down + right + "7.0\r")
+  expect cells(screen, "This night").starts_with("90.38 kr")
+  for page in [screen, timers.sheet(sitting.app.night())] {
+    expect page.contains("Other use alone raises the monthly fee by 140.00 kr.")
+    expect page.contains("The appliances don't raise the monthly fee.")
+  }
+
+  lower = sitting.press(left + "6.0\r")
+  expect not lower.contains("Other use alone") and lower.contains("because of 02:00–05:00.")
+}
+
+test "there's no warning about other use in a month that has no peak without this night" {
+  family = drawn.Family { household: household.Household.new(), evening: example.evening }
+  var sitting = Sitting.of(family, (80, 24))
+  screen = sitting.press(down + right + "12\r")
+  expect screen.contains("peaks 12.00, 1.00") and not screen.contains("Other use alone")
 }
 
 test "a plan is only shown until it's accepted" {
