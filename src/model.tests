@@ -110,6 +110,15 @@ pub fn fees(
     peak_by_day[hour.day] = max(peak_by_day.get(hour.day) else 0, night_loads[at] * 10)
   }
 
+  fees_from(household, peak_by_day, night).map(fee => fee else panic("its hours give it a peak"))
+}
+
+// Returns the fee that these peaks give each month that the hours touch, if it has any of them.
+pub fn fees_from(
+  household: Household,
+  peak_by_day: Map<Date, Int>,
+  night: [WallHour],
+) -> List<Kroner?> {
   night.chunks_by(hour => hour.day.month).map(part => {
     peaks = peak_by_day.filter_map((day, peak) => if day.with_day(1) == part[0].day.with_day(1) {
       peak
@@ -117,7 +126,7 @@ pub fn fees(
       none
     })
 
-    fee_for(household, peaks.sorted().last_items(3))
+    if peaks.is_empty() { none } else { fee_for(household, peaks.sorted().last_items(3)) }
   })
 }
 

@@ -1,4 +1,5 @@
 // Reads the screen of a drawn household, and compares it with the model's fee.
+import random
 import time { Date }
 import ./drawn { Family }
 import ./home { Usage }
@@ -138,6 +139,43 @@ test "the hours that raise the fee are marked and named, with what they add" (se
   // A crowded screen may cut a long list of hours short, but not the amount.
   expect says(screen_of(family, (80, 24)), warning.cut_text("because").0)
   expect says(timers.sheet(family.household.night(family.evening)), warning)
+}
+
+// Returns how much higher each month's fee is with these loads than without the night at all.
+fn Case.rises(self, loads: [Int]) -> List<Kroner> {
+  var found = List<Kroner>()
+  with_night = model.fees(@household, @others, @hours, loads)
+  for month, without in model.fees_from(@household, @others, @hours) {
+    if without is some(fee) and with_night[month] > fee { found.push(with_night[month] - fee) }
+  }
+
+  found
+}
+
+test "no night raises a month's fee without a warning, and other use's has its amount" (seed: Int) {
+  var family = drawn.family(seed)
+  var rng = random.stream(seed, 1)
+  hours = model.hours(family.evening)
+  for _ in 0..rng.below(4) {
+    family.household.usage[hours[rng.below(hours.size)].start] = Usage {
+      other: Kw.units(rng.below(150)),
+    }
+  }
+
+  case = Case(family)
+  rise = case.rises(case.idle).sum(amount => amount)
+  for page in [screen_of(family, (80, 24)), timers.sheet(family.household.night(family.evening))] {
+    if rise > 0 {
+      expect page.contains("Other use alone raises the monthly fee by {rise} kr.")
+    } else {
+      expect not page.contains("Other use alone")
+    }
+
+    if not case.rises(case.loads).is_empty() {
+      expect page.contains("Other use alone raises")
+        or page.contains("Step up: the monthly fee rises")
+    }
+  }
 }
 
 test "an appliance's cell has its power, or △ if turning it on would raise the fee" (seed: Int) {
