@@ -1,7 +1,6 @@
 # Notes
 
 ## Open questions
-- **Should other use get a step warning too?** It doesn't. A step up is measured against the fee with all three appliances off, so a rise from other use shows in the month's fee, but not in the warning or the night's bill.
 - **Should a plan keep charging that was entered for a past hour when the car wasn't plugged in?** It drops it, as in any other hour, since the car can't have taken it. If that charging was what overloaded the hour, its FUSE mark and its peak go with it.
 
 ## Rules that must always hold
@@ -19,6 +18,7 @@
 - A day with no entered peak has the highest of its hours in the nights that count. An entered peak is a meter reading, and replaces the other nights' hours, but the shown night's still count if they're higher.
 - An average that's exactly on a step's line is in the higher step. A month with fewer than three peaks averages those that it has.
 - A month's last night has a fee for each of its two months.
+- The appliances' step warning, their marks and the night's bill are measured against the fee with all three off. Other use has a warning of its own, if a month's fee with only this night's other use is higher than without this night at all. It gives the sum of the rises, and skips a month that has no peak without this night.
 - The main fuse is given as the power that it allows, in kW. Phases aren't modeled, and a load is steady for its hour.
 - A price is all that a kWh costs, and may be negative. An hour with no price is left out of the bill, with a warning. A list of prices may run on into the next night.
 - A plan first charges the car as fully as it can, even if that costs a step. Then it takes the lowest sum of energy and fee, then the fewest moved hours of the water heater and the dishwasher, and then the lowest peaks, the higher one first.
@@ -30,7 +30,7 @@
 - If the charger's settings have changed since an hour was entered, the car counts as getting no more than its highest power, and nothing below its lowest. The bill and the fuse still go by what was entered, and a warning names those hours.
 - There's no plan if one of its hours has no price, or if the fuse would be overloaded even without the charging that's still to be planned. The screen says why.
 - An overload in an hour that has ended doesn't stop a plan, unless the car has left, so that the night is over. The plan adds nothing to that hour, its peak still counts, and its FUSE mark and warning stay.
-- A crowded screen may cut a warning's list of hours short. The printed sheet has them all.
+- A crowded screen may cut a warning's list of hours short, and then the bill's last lines. The printed sheet has all the hours.
 - A night that hasn't been changed has the latest earlier night's other use, water heater and dishwasher, and no charging. When the clocks change, each run keeps its length, so it may end an hour earlier or later. With no earlier night, other use is 1 kW.
 - A higher step never has a lower fee. Setting one fee moves any other that would be out of order, and the screen says what those were.
 - If another copy has changed the file, it's read again, and the user is asked to repeat the changes that hadn't been saved. Entries that can't be saved at the end are printed.

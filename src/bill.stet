@@ -219,6 +219,45 @@ pub proof fn added_fee_is_the_appliances_doing(night: Night, off: Night) {
   prove readings_with(off, daily_peaks(off)) == readings_with(night, idle_peaks(night))
 }
 
+// Returns how much the night's other use alone raises the fees. A month with fewer than three peaks
+// may get a lower fee from it, which doesn't make up for a rise in the next.
+pub fn other_use_fee(night: Night) -> Kroner {
+  monthly_fees(night, idle_peaks(night))
+    .sum(idle => max(idle.fee - (fee_without(night, idle.month) else idle.fee), 0))
+}
+
+// Returns a month's fee without this night at all, if it has a peak then.
+fn fee_without(night: Night, month: YearMonth) -> Fee? {
+  if not night.past_peaks.any(reading => reading.is_in(month)) { return none }
+  monthly_fee(night.tariff, night.past_peaks, month).fee
+}
+
+// If the night raises a month's fee at all, that's put down to its appliances or its other use.
+pub proof fn no_rise_is_unexplained(night: Night) {
+  claim every monthly in current_fees(night) {
+    if fee_without(night, monthly.month) is some(without) and monthly.fee > without {
+      added_fee(night) > 0 or other_use_fee(night) > 0
+    }
+  }
+
+  idle = readings_with(night, idle_peaks(night))
+  running = readings_with(night, daily_peaks(night))
+  higher_readings_never_cost_less(night.tariff, idle, running, night.evening.year_month())
+  higher_readings_never_cost_less(night.tariff, idle, running, night.morning().year_month())
+
+  without_appliances = monthly_fees(night, idle_peaks(night))
+  prove every at, monthly in current_fees(night) {
+    without_appliances[at].month == monthly.month
+      and (if added_fee(night) <= 0 { without_appliances[at].fee == monthly.fee })
+  }
+
+  prove every monthly in without_appliances {
+    if fee_without(night, monthly.month) is some(without) and monthly.fee > without {
+      other_use_fee(night) > 0
+    }
+  }
+}
+
 // Returns all that the night adds to the family's bill.
 pub fn night_cost(night: Night) -> Cost { energy_cost(night) + units.as_cost(added_fee(night)) }
 

@@ -52,6 +52,19 @@ test "the month's last night has a fee for each month" {
   expect fees(night) == [350, 350] and marked_hours(night) == ["00:00"]
 }
 
+test "other use's rises are added up by month, and a fall in one month doesn't offset them" {
+  var night = quiet_night("2027-01-31", past_peaks: [4])
+  for clock in [18, 3] { night.hours[at(clock)].usage.other = 7 }
+  expect other_use_fee(night) == 140  // February has no peak without this night.
+
+  night.past_peaks.push(Reading { day: night.morning(), peak: 1 })
+  expect other_use_fee(night) == 140 + 220
+
+  night.past_peaks[0].peak = 5
+  night.hours[at(18)].usage.other = 1
+  expect fees(night) == [210, 350] and other_use_fee(night) == 220
+}
+
 type Tenths = Int where 0 <= it <= 120
 type Position = Int where 0 <= it < 24
 data Entry { position: Position, other: Tenths, car: Tenths }

@@ -12,6 +12,7 @@ pub data Finding { level: Level, text: Text }
 pub fn about(night: Night) -> List<Finding> {
   // What's said about the car and about the fee is never left out.
   claim result.has(charge(night)) and result.has(step(night))
+  claim if other_use(night) is some(finding) { result.has(finding) }
 
   // Nor is a continuous appliance ever stopped and started again without a warning.
   claim if Appliance.all.any(appliance => is_interrupted(night, appliance)) {
@@ -20,10 +21,11 @@ pub fn about(night: Night) -> List<Finding> {
     )
   }
 
-  all: [Finding?; 7] = [
+  all: [Finding?; 8] = [
     fuse(night),
     charge(night),
     charger(night),
+    other_use(night),
     step(night),
     pauses(night),
     away(night),
@@ -101,6 +103,17 @@ fn step(night: Night) -> Finding {
     level: :caution,
     text: "Step up: the monthly fee rises by {bill.added_fee(night)} kr because of {hours}.",
   }
+}
+
+fn other_use(night: Night) -> Finding? {
+  claim (result is not none) == (bill.other_use_fee(night) > 0)
+  claim if result is some(finding) {
+    finding.level is :caution and finding.text.ends_with("by {bill.other_use_fee(night)} kr.")
+  }
+
+  rise = bill.other_use_fee(night)
+  if rise == 0 { return none }
+  Finding { level: :caution, text: "Other use alone raises the monthly fee by {rise} kr." }
 }
 
 // A plan adds no pause, but it keeps those that were entered.

@@ -6,6 +6,8 @@ import server/scenarios {
   CommandResult, HostProcess, becomes_true, main_host, power_loss, read_file, run_command,
   start_command, write_file,
 }
+import ./helpers
+import ./home { Usage }
 import ./units { Price }
 
 fn on_machine(scene: fn()) { scenarios.run(main, autostart: false, scene) }
@@ -127,6 +129,41 @@ test "a save that fails is shown and tried again, and at the end the entries are
     output = program.terminal_output()
     printed = output[output.find_or_end('{')..(output.find_last('}') else 0) + 1]
     expect json.decode_saved<Household>(printed).prices.values() == [111, 222.5]
+  })
+}
+
+test "every kind of warning and a failed save are seen at once, on a month's last night"
+    with scenarios {
+  on_machine(() => {
+    evening = helpers.evening("2027-01-31")
+    var household = Household.new()
+    household.home.car.stay.arrival = 5
+    household.home.car.is_continuous = true
+    household.peaks[evening] = 1
+    for hour in calendar.hours_of(evening) {
+      household.usage[hour.start] = Usage {
+        other: 3,
+        car: if hour.clock % 2 == 0 { 99 } else { 0 },
+      }
+    }
+
+    write_file("underpeak.json", storage.file_text(household))
+    program = start("--night 2027-01-31")
+    main_host().edit_disk(disk => disk.free_bytes = 0)
+    press(program, "111\r", "Not saved")
+    for words in [
+      "Over the 14.4 kW main fuse",
+      "The car is 12.6 kWh short",
+      "The charger can't give",
+      "Other use alone raises the monthly fee by 80.00 kr.",
+      "Step up: the monthly fee rises by 2480.00 kr",
+      "has a pause: Car.",
+      "The car isn't plugged in",
+      "Left out of the bill",
+      "January fee",
+    ] {
+      expect screen(program).contains(words)
+    }
   })
 }
 

@@ -16,11 +16,13 @@ pub fn show(edit app: App, now: Moment) {
   })
 
   show_heading(app)
-  match app.page {
+
+  // A crowded page is cut short before it pushes a message or a failed save off the screen.
+  ui.column(height: :fill, () => match app.page {
     :grid => grid_page.show(edit app)
     :peaks | :home | :steps => form_page.show(edit app)
     :help => help_page.show()
-  }
+  })
 
   if app.message.is_empty() {
     ui.label(hint(app), style: palette.accent)
