@@ -235,7 +235,8 @@ fn fee_without(night: Night, month: YearMonth) -> Fee? {
 // If the night raises a month's fee at all, that's put down to its appliances or its other use.
 pub proof fn no_rise_is_unexplained(night: Night) {
   claim every monthly in current_fees(night) {
-    if fee_without(night, monthly.month) is some(without) and monthly.fee > without {
+    if night.past_peaks.any(reading => reading.day.year_month() == monthly.month)
+        and monthly.fee > monthly_fee(night.tariff, night.past_peaks, monthly.month).fee {
       added_fee(night) > 0 or other_use_fee(night) > 0
     }
   }
