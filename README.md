@@ -26,9 +26,10 @@ Tab goes through the pages, and Help explains the keys. A new file starts with m
 ## How sure it is
 
 **Proved**
-- A month's fee is that of the step for the average of its three highest days, and no day counts twice. Each peak that counts was entered for its day or is in the grid on that day, and no higher one is overlooked. Which hours make up a night, what the clock shows in them, and what an unchanged night inherits are only tested.
+- A month's fee is that of the step for the average of its three highest days, and no day counts twice. Each peak that counts was entered for its day, is in the shown grid on that day, or, with none entered, is that day's highest hour in the other nights that are stored. No higher one is overlooked. Which hours make up a night or a day, what the clock shows in them, which keys store a night, and what an unchanged night inherits are only tested.
 - Higher peaks in a night never lower the fee.
 - There's a step warning, with the amount, just when the appliances raise the fee. The hours that are marked raise it, alone or with one other, and the rest can all stay. Naming those hours and drawing their marks is only tested.
+- If a month's fee is higher with a night than without it, there's a warning, about the appliances or about other use. That the one about other use has the right amount, and only comes when it should, is only tested.
 - The shortfall is what the car needs, less what the grid gives it while it's plugged in, as far as the charger can give that. The printed sheet's text states it, and the Grid page hands it to the screen. That it fits there, and that the sheet is printed at the end, is only tested.
 - There's a warning whenever a continuous appliance has a pause in the grid, even one that was entered by hand. That it names the right appliance is only tested.
 - Each appliance's list of timers runs just what the grid has, and leaves nothing on. Writing them out, with their times, is only tested.
@@ -42,10 +43,10 @@ These say nothing of a call that panics or never ends.
 
 **Only tested**
 
-The drawn nights are from any year, and lean toward clock changes and the ends of months. They're compared with plain models that share no rules with the program.
+The drawn nights are from any year, have other nights before and after them, and lean toward clock changes and the ends of months. They're compared with plain models that share no rules with the program.
 - That a plan is found whenever there is one, and only falls short if every schedule would. This is compared on whole nights in ordinary homes, planned before, during and after the night.
 - That a plan is the best by its bill, then its moved hours, then its peaks. This is compared with trying every schedule, in tiny homes with up to five hours left to plan. On whole nights, it's only compared with the family's own hours and with moving 0.1 kWh.
-- The energy bill, the grid's totals, Step up at, the △, STEP and FUSE marks, and the sheet's times, on drawn nights. The clock is compared on every night of 30 years.
+- The energy bill, the grid's totals, Step up at, the △, STEP and FUSE marks, the days on Peaks, and the sheet's times, on drawn nights. The clock is compared on every night of 30 years.
 - That prices and fees are read as they're meant or else refused, and that an entry changes no other field without saying so, on drawn input.
 - The other warnings, the keys and the other pages, by examples and random keys.
 - Saving, including crashes, a power cut, a full or failing disk and several copies at once.
