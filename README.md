@@ -26,14 +26,14 @@ Tab goes through the pages, and Help explains the keys. A new file starts with m
 ## How sure it is
 
 **Proved**
-- A month's fee is that of the step for the average of its three highest days, and no day counts twice. Each peak that counts was entered for its day, is in the shown grid on that day, or, with none entered, is that day's highest hour in the other nights that are stored. No higher one is overlooked. Which hours make up a night or a day, what the clock shows in them, which keys store a night, and what an unchanged night inherits are only tested.
+- A month's fee is that of the step for the average of its three highest days, and no day counts twice. Each peak that counts was entered for its day, is in the shown grid on that day, or, with none entered, is that day's highest hour in the other nights that are stored. No higher one of those is overlooked. Which hours make up a night or a day, what the clock shows in them, which keys store a night, and what an unchanged night inherits are only tested.
 - Higher peaks in a night never lower the fee.
 - There's a step warning, with the amount, just when the appliances raise the fee. The hours that are marked raise it, alone or with one other, and the rest can all stay. Naming those hours and drawing their marks is only tested.
 - If a month's fee is higher with a night than without it, there's a warning, about the appliances or about other use. That the one about other use has the right amount, and only comes when it should, is only tested.
 - The shortfall is what the car needs, less what the grid gives it while it's plugged in, as far as the charger can give that. The printed sheet's text states it, and the Grid page hands it to the screen. That it fits there, and that the sheet is printed at the end, is only tested.
 - There's a warning whenever a continuous appliance has a pause in the grid, even one that was entered by hand. That it names the right appliance is only tested.
 - Each appliance's list of timers runs just what the grid has, and leaves nothing on. Writing them out, with their times, is only tested.
-- The hours that a plan may use run from the first that hasn't begun with the car plugged in, until the car leaves, and a night that's over is planned whole. A plan is only refused for a missing price if one of them has none, and for an overloaded hour if no plan could keep the fuse there. That's never an hour that has ended, unless the night is over.
+- The hours that a plan may use run from the first that hasn't begun with the car plugged in, until the car leaves, and a night that's over is planned whole. A plan is only refused for a missing price if one of them has none, and for an overloaded hour if no plan could keep the fuse. That's never an hour that has ended, unless the night is over.
 - The program only reaches its file through the code that loads and saves it.
 
 These say nothing of a call that panics or never ends.
