@@ -1,7 +1,7 @@
 # Notes
 
 ## Open questions
-- **Should a plan keep charging that was entered for a past hour when the car wasn't plugged in?** It drops it, as in any other hour, since the car can't have taken it. If that charging was what overloaded the hour, its FUSE mark and its peak go with it.
+None.
 
 ## Rules that must always hold
 1. Each day gives at most one peak to my monthly fee, however many nights touch it, and no higher one that counts is overlooked. The fee is the step for the average of the three highest.
@@ -11,6 +11,9 @@
 5. If the appliances' hours push me up a step, given the other nights that count, I'm warned, and shown which hours do it.
 6. The timer settings say just what the grid says.
 7. What I've entered isn't lost or overwritten without my being told.
+8. If no remaining day's peak passes the ceiling, the month ends in its aim or lower.
+9. An aim never leaves my car shorter, or me without a plan.
+10. If an appliance runs in an hour above the ceiling, I'm warned.
 
 ## Other rules
 - A grid runs from noon to noon in Norwegian time, in whole hours, and has 23 or 25 when the clocks change. The program opens the one that ends with the next departure.
@@ -21,12 +24,17 @@
 - The appliances' step warning, their marks and the night's bill are measured against the fee with all three off. Other use has a warning of its own, if a month's fee with only this night's other use is higher than without this night at all. It gives the sum of the rises, and skips a month that has no peak without this night.
 - The main fuse is given as the power that it allows, in kW. Phases aren't modeled, and a load is steady for its hour.
 - A price is all that a kWh costs, and may be negative. An hour with no price is left out of the bill, with a warning. A list of prices may run on into the next night.
-- A plan first charges the car as fully as it can, even if that costs a step. Then it takes the lowest sum of energy and fee, then the fewest moved hours of the water heater and the dishwasher, and then the lowest peaks, the higher one first.
-- A plan leaves no margin below the next step, and doesn't guess at the rest of the month.
+- With no aim, a plan first charges the car as fully as it can, even if that costs a step. Then it takes the lowest sum of energy and fee, then the fewest moved hours of the water heater and the dishwasher, and then the lowest peaks, the higher one first.
+- With no aim, a plan leaves no margin below the next step, whatever Margin says, and doesn't guess at the rest of the month.
+- There's one aim at most, for all months. It stays with the step that starts at the same kW, and removing that step clears it, which the screen says. The aim and the margin are saved, and a file that has neither has no aim and a margin of 0.
+- Each of the shown night's months has its own ceiling, from the days' peaks as they count now, with this night's three appliances off. Its remaining days are those from this night's evening on. The room is the highest total, in steps of 0.1 kW, that they could all reach with the month in its aim or lower, where a day with a higher peak keeps it. The ceiling is the room less the margin, but at least 0. The top step has none.
+- An aim is lost if the month misses it even with a total of 0 on its remaining days. The lowest step that's still possible is then that month's aim, the screen and the sheet say so, and the setting stays.
+- With an aim, a plan first charges the car as fully as with none. Then it loses neither month's aim, and if every such plan would, it's the plan that no aim gives. Then its worst hour passes the ceiling by as little as possible, counting only the hours that it plans and in which it puts the car or an appliance that it may move. Then its energy is cheapest, whatever the fee, and ties go as with no aim.
+- A proposed plan's energy cost is compared with that of the plan for an aim one step above the morning's month's. The saving is multiplied by that month's mornings from this one on, rounded once, and shown with the difference between the two steps' fees. It's left out if there's no higher step or no saving.
 - A plan may move the hours of an appliance that isn't continuous, among the hours when the car is plugged in. A continuous water heater or dishwasher stays where it was put, even with a pause, and a continuous car charges in one unbroken run. The screen and the sheet warn of any pause.
 - A plan sets the charger in steps of 0.1 kW, and may pass the car's need by less than an hour at the charger's lowest power.
 - While the car is plugged in, a plan keeps the hours that have begun, and counts their charge. A continuous car that's charging goes on or stops for good, but one that has already stopped may get one new run, with the warning of a pause. A night that's over is planned whole.
-- Charging while the car isn't plugged in doesn't count toward its need, and a plan drops it.
+- Charging while the car isn't plugged in doesn't count toward its need, and a plan drops it, even from an hour that's past. Any FUSE mark or peak that it caused goes with it.
 - If the charger's settings have changed since an hour was entered, the car counts as getting no more than its highest power, and nothing below its lowest. The bill and the fuse still go by what was entered, and a warning names those hours.
 - There's no plan if one of its hours has no price, or if the fuse would be overloaded even without the charging that's still to be planned. The screen says why.
 - An overload in an hour that has ended doesn't stop a plan, unless the car has left, so that the night is over. The plan adds nothing to that hour, its peak still counts, and its FUSE mark and warning stay.
@@ -37,4 +45,4 @@
 - After a save fails, the screen says so until one works, even if the change is undone.
 - Ctrl-C saves, but prints no timers.
 - An amount with a thousands separator is refused. So are prices such as `5 120`, which could be one or two, until they're written as `5120` or `5; 120`.
-- Numbers outside these ranges are refused: 0 to 99.9 kW for a load, and from 0.1 for the fuse or an appliance; 0 to 250 kWh for the car; 0 to 999.99 kW for a peak or a step; -999 to 9999 øre; and 0 to 99,999 kr for a fee.
+- Numbers outside these ranges are refused: 0 to 99.9 kW for a load, and from 0.1 for the fuse or an appliance; 0 to 9.9 kW for the margin; 0 to 250 kWh for the car; 0 to 999.99 kW for a peak or a step; -999 to 9999 øre; and 0 to 99,999 kr for a fee.
