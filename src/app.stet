@@ -91,7 +91,7 @@ pub fn App.change_night(edit self, days: Int) {
 
 // Turns what's selected on or off. In a row of numbers, repeats the one from the hour before.
 pub fn App.toggle(edit self) {
-  if @field() is some(field) { return field.toggle(edit @household.home) }
+  if @field() is some(field) { return field.toggle(edit @household) }
 
   night = @night()
   before = night.hours.get(@cursor.hour - 1)
@@ -107,7 +107,10 @@ pub fn App.toggle(edit self) {
 }
 
 pub fn App.erase(edit self) {
-  if @field() is some(field) { return field.erase(edit @household) }
+  if @field() is some(field) {
+    if field.erase(edit @household) is some(notice) { @message = notice }
+    return
+  }
 
   match @row() {
     :price => _ = @household.prices.swap_remove(@hour().start)

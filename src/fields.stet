@@ -77,8 +77,15 @@ fn other_fees_moved(before: Tariff, after: Tariff, entered: Size) -> Text? {
   "Other fees were changed to keep the steps in order: {moved.join(", ")}."
 }
 
-pub fn Field.toggle(self, edit house: Home) {
-  :continuous(appliance) = self else return
+pub fn Field.toggle(self, edit household: Household) {
+  match self {
+    :continuous(appliance) => toggle_continuous(edit household.home, appliance)
+    :step(position) => household.tariff = household.tariff.with_aim_toggled(position)
+    else => {}
+  }
+}
+
+fn toggle_continuous(edit house: Home, appliance: Appliance) {
   is_continuous = not house.is_continuous(appliance)
   match appliance {
     :car => house.car.is_continuous = is_continuous
@@ -87,13 +94,22 @@ pub fn Field.toggle(self, edit house: Home) {
   }
 }
 
-// Removes a peak, or a step other than the first. The other fields always need a value.
-pub fn Field.erase(self, edit household: Household) {
+// Removes a peak, or a step other than the first. The other fields always need a value. If the aim
+// goes too, returns a notice of that.
+pub fn Field.erase(self, edit household: Household) -> Text? {
   match self {
     :peak(day) => _ = household.peaks.swap_remove(day)
-    :step(position) if position > 0 => household.tariff = household.tariff.without_step(position)
+    :step(position) if position > 0 => {
+      was_aim = household.tariff.aimed_step() == position
+      household.tariff = household.tariff.without_step(position)
+      if was_aim {
+        return "The aim has been cleared, since its step was removed."
+      }
+    }
     else => {}
   }
+
+  none
 }
 
 fn Setting.enter(self, edit house: Home, word: Str) {

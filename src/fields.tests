@@ -6,7 +6,7 @@ test "each of the home's fields sets its own value" {
   for position, word in ["35,5", "22", "06:00", "11", "4.1", "", "3", "", "1.8", "", "17.3"] {
     field = of_home[position]
     if word.is_empty() {
-      field.toggle(edit household.home)
+      field.toggle(edit household)
     } else {
       expect field.enter(edit household, word) is none
     }
@@ -44,8 +44,8 @@ test "a new step starts with the fee of the one that it divides, and the first c
   expect Field.new_step.enter(edit household, "7,5") is none
   expect household.tariff.steps[3] == Step { from: 7.5, fee: 350 }
 
-  Field.step(3).erase(edit household)
-  Field.step(0).erase(edit household)
+  expect Field.step(3).erase(edit household) is none
+  expect Field.step(0).erase(edit household) is none
   expect household == Household.new()
 }
 

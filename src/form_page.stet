@@ -9,6 +9,7 @@ import ./home { Home }
 import ./household { Household }
 import ./night { Night }
 import ./palette
+import ./tariff { Tariff }
 
 data Line { title: Text, value: Text, unit: Text = "", remark: Text = "" }
 
@@ -33,15 +34,7 @@ fn line_for(field: Field, household: Household, night: Night, fees: [MonthlyFee]
       title: "{appliance.title} is continuous",
       value: if household.home.is_continuous(appliance) { "yes" } else { "no" },
     }
-    :step(position) => Line {
-      title: household.tariff.step_name(position),
-      value: household.tariff.steps[position].fee.text(),
-      unit: "kr",
-      remark: fees
-        .filter(monthly => monthly.step == position)
-        .map(monthly => "◂ {calendar.month_name(monthly.month)}")
-        .join(" "),
-    }
+    :step(position) => step_line(position, household.tariff, fees)
     :new_step => Line { title: "Add a step", value: "" }
   }
 }
@@ -62,6 +55,19 @@ fn peak_line(day: Date, household: Household, night: Night, fees: [MonthlyFee]) 
     value: entered.map(peak => peak.text()) else "–",
     unit: "kW",
     remark,
+  }
+}
+
+fn step_line(position: Size, tariff: Tariff, fees: [MonthlyFee]) -> Line {
+  var marks = fees
+    .filter(monthly => monthly.step == position)
+    .map(monthly => "◂ {calendar.month_name(monthly.month)}")
+  if tariff.aimed_step() == position { marks.push("◂ aim") }
+  Line {
+    title: tariff.step_name(position),
+    value: tariff.steps[position].fee.text(),
+    unit: "kr",
+    remark: marks.join(" "),
   }
 }
 

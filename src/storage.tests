@@ -22,6 +22,7 @@ test "what's saved is read back" {
   expect load("home.json") is none
 
   var household = Household.new()
+  household.tariff.aim = 2
   household.peaks[evening("2027-01-03")] = 4.87
   household.prices[moment("2027-10-31T01:00:00Z")] = -1.05
   household.set_schedule(
@@ -30,6 +31,28 @@ test "what's saved is read back" {
   )
   save("home.json", Household.new(), household)
   expect load("home.json") == household
+}
+
+test "a file from before there were aims has none" {
+  old_file = `
+    {
+      "home": {
+        "fuse": 14.4,
+        "car": {
+          "charger": {"lowest": 1.4, "highest": 7.4},
+          "stay": {"arrival": 17, "departure": 7},
+          "need": 20,
+          "is_continuous": false
+        },
+        "heater": {"power": 2, "is_continuous": false},
+        "dishwasher": {"power": 1.2, "is_continuous": true}
+      },
+      "tariff": {"steps": [{"from": 0, "fee": 130}]},
+      "peaks": {}, "prices": [], "usage": []
+    }
+    `
+  Fs.files["home.json"] = copy old_file.bytes
+  expect load("home.json") is some(household) and household.tariff.aim is none
 }
 
 test "of two copies that save at once, one wins and the other is told" {
@@ -51,6 +74,7 @@ test "a file that breaks a rule is neither read nor overwritten" {
     (`"lowest":1.4`, `"lowest":9`),
     (`"arrival":17`, `"arrival":8`),
     (`"fee":210`, `"fee":1`),
+    (`"steps"`, `"aim":3,"steps"`),
     (`"peaks"`, `"peeks"`),
   )
   damaged = json.encode(Household.new()).replace(good, bad)

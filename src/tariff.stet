@@ -1,12 +1,14 @@
-// The steps of the monthly fee.
+// The steps of the monthly fee, and the one that the family aims for.
 import ./units { Fee, Peak }
 
 // A step applies from an average of `from` kW, up to but not including the next step's.
 pub data Step { from: Peak, fee: Fee }
 
-// The planner relies on a higher step never being cheaper.
-pub data Tariff { steps: List<Step> }
-  where is_ladder(steps), "the steps must rise from 0 kW, and their fees can't fall"
+// The planner relies on a higher step never being cheaper. The aim is known by where its step
+// starts, so that it stays there when other steps come and go.
+pub data Tariff { steps: List<Step>, aim: Peak? = none }
+  where is_ladder(steps), "the steps must rise from 0 kW, and their fees can't fall",
+    aim is none or steps.any(step => aim == step.from), "the aim must be where a step starts"
 
 fn is_ladder(steps: [Step]) -> Bool {
   steps.size > 0 and steps[0].from == 0 and every i in 0..steps.size {
@@ -62,6 +64,13 @@ pub fn Tariff.step_name(self, position: Size) -> Text {
   "{from}–{next.from.text().without_trailing_zeros()} kW"
 }
 
+pub fn Tariff.aimed_step(self) -> Size? { @steps.find_where(step => @aim == step.from) }
+
+// Makes a step the aim, or clears the aim if it's that step already.
+pub fn Tariff.with_aim_toggled(take self, position: Size) -> Tariff {
+  Tariff { ..self, aim: if @aimed_step() == position { none } else { @steps[position].from } }
+}
+
 // Adds a step, or replaces the one that begins at the same level. Any other step's fee that would
 // be out of order follows it, so a new price list can be typed in any order.
 pub fn Tariff.with_step(self, new: Step) -> Tariff {
@@ -71,11 +80,14 @@ pub fn Tariff.with_step(self, new: Step) -> Tariff {
   above = @steps
     .filter(step => step.from > new.from)
     .map(step => Step { ..step, fee: max(step.fee, new.fee) })
-  Tariff { steps: below + [new] + above }
+  Tariff { steps: below + [new] + above, aim: @aim }
 }
 
 pub fn Tariff.without_step(self, position: Size) -> Tariff {
   require 0 < position < @steps.size
 
-  Tariff { steps: @steps[..position] + @steps[position + 1..] }
+  Tariff {
+    steps: @steps[..position] + @steps[position + 1..],
+    aim: if @aimed_step() == position { none } else { @aim },
+  }
 }

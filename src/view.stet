@@ -89,6 +89,7 @@ fn handle_changes(edit app: App) {
 fn space_help(app: App) -> Str {
   match app.field() {
     some(:continuous(_)) => "yes/no"
+    some(:step(_)) => "aim"
     some(_) => ""
     none => if app.row() is :appliance(_) { "on/off" } else { "repeat" }
   }

@@ -249,6 +249,36 @@ test "a slip in one fee doesn't wipe out the others without a word" {
   expect screen.contains("770.00") and screen.contains("1450.00")
 }
 
+// Returns the names of the steps that Fee steps marks as the aim.
+fn marked_as_aim(screen: Str) -> List<Text> {
+  screen.lines()
+    .filter(line => line.contains("◂ aim"))
+    .map(line => Text(line.cut_text("  ").0.trim()))
+}
+
+test "Space makes a step the only aim, or clears it" {
+  var sitting = Sitting()
+  expect marked_as_aim(sitting.press("\t\t\t")) == []
+  expect marked_as_aim(sitting.press(down + " ")) == ["2–5 kW"]
+  expect cells(sitting.press(down + " "), " 5–10 kW") == "350.00 kr ◂ January ◂ aim"
+  expect marked_as_aim(sitting.press(end_key + " ")) == ["5–10 kW"]
+  expect marked_as_aim(sitting.press(home_key + down + down + " ")) == []
+  expect sitting.app.household == example.family()
+}
+
+test "the aim stays with the step that starts at the same kW, until that's removed" {
+  var sitting = Sitting()
+  expect marked_as_aim(sitting.press("\t\t\t" + down + " 220\r")) == ["2–5 kW"]
+  expect marked_as_aim(sitting.press(end_key + "1\r")) == ["2–5 kW"]
+
+  widened = sitting.press(home_key + down.repeat(3) + delete)
+  expect marked_as_aim(widened) == ["2–10 kW"] and not widened.contains("cleared")
+
+  cleared = sitting.press(up + delete)
+  expect marked_as_aim(cleared) == [] and cleared.contains("The aim has been cleared")
+  expect marked_as_aim(sitting.press(end_key + "2\r")) == []
+}
+
 test "a charger that's turned down after the hours were entered leaves the car short" {
   expect screen_after("\t\t" + down.repeat(3) + "3.7\r\t\t\t")
     .contains("The car is 10.9 kWh short at 07:00: it gets 11.1 of 22.0 kWh.")
