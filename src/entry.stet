@@ -1,6 +1,6 @@
 // Turns what the user types into numbers, and says what's wrong with it.
 import time
-import ./home { Charger, Rating }
+import ./home { Charger, Margin, Rating }
 import ./units { Charge, Fee, Kroner, Kw, MeteredKw, Ore, Peak, Power, Price, read_number }
 
 const digits = ascii_set("0123456789")
@@ -66,6 +66,11 @@ pub fn charging_power(typed: Str, charger: Charger) -> Power {
 pub fn rating(typed: Str) -> Rating {
   if read_number<Kw>(typed) is some(number) and Rating.of(number) is some(valid) { return valid }
   fail expected("from 0.1 to 99.9 kW, with one decimal at most", typed)
+}
+
+pub fn margin(typed: Str) -> Margin {
+  if read_number<Kw>(typed) is some(number) and Margin.of(number) is some(valid) { return valid }
+  fail expected("from 0 to 9.9 kW, with one decimal at most", typed)
 }
 
 pub fn charge(typed: Str) -> Charge {

@@ -15,6 +15,7 @@ pub type Setting =
   | lowest_power
   | heater_power
   | dishwasher_power
+  | margin
 
 pub type Field = peak(Date) | setting(Setting) | continuous(Appliance) | step(Size) | new_step
 
@@ -30,6 +31,7 @@ pub const of_home: List<Field> = [
   :setting(:dishwasher_power),
   :continuous(:dishwasher),
   :setting(:fuse),
+  :setting(:margin),
 ]
 
 pub fn of_peaks(evening: Evening) -> List<Field> {
@@ -122,6 +124,7 @@ fn Setting.enter(self, edit house: Home, word: Str) {
     :lowest_power => house.car.charger = charger(entry.rating(word), house.car.charger.highest)
     :heater_power => house.heater.power = entry.rating(word)
     :dishwasher_power => house.dishwasher.power = entry.rating(word)
+    :margin => house.margin = entry.margin(word)
   }
 }
 

@@ -3,7 +3,9 @@ import ./home { Car, Switched }
 
 test "each of the home's fields sets its own value" {
   var household = Household.new()
-  for position, word in ["35,5", "22", "06:00", "11", "4.1", "", "3", "", "1.8", "", "17.3"] {
+  for position, word in [
+    "35,5", "22", "06:00", "11", "4.1", "", "3", "", "1.8", "", "17.3", "9,9",
+  ] {
     field = of_home[position]
     if word.is_empty() {
       field.toggle(edit household)
@@ -22,6 +24,7 @@ test "each of the home's fields sets its own value" {
     },
     heater: Switched { power: 3, is_continuous: true },
     dishwasher: Switched { power: 1.8, is_continuous: false },
+    margin: 9.9,
   }
 }
 
@@ -33,6 +36,8 @@ test "a setting that makes no sense is refused" {
     (Setting.departure, "12"),
     (Setting.highest_power, "1.3"),
     (Setting.lowest_power, "7.5"),
+    (Setting.margin, "10"),
+    (Setting.margin, "-0.1"),
   )
   var household = Household.new()
   expect Field.setting(setting).enter(edit household, word) fails Mistake { .. }

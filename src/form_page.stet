@@ -81,6 +81,7 @@ fn setting_line(setting: Setting, house: Home) -> Line {
     :lowest_power => ("Charger's lowest power", "{house.car.charger.lowest}", "kW")
     :heater_power => ("Water heater's power", "{house.heater.power}", "kW")
     :dishwasher_power => ("Dishwasher's power", "{house.dishwasher.power}", "kW")
+    :margin => ("Margin", "{house.margin}", "kW")
   }
 
   Line { title, value, unit }
@@ -93,6 +94,7 @@ pub table hint(field: Field) -> Str {
   :setting(:arrival | :departure) => "Type a whole hour, such as 7 or 17."
   :setting(:lowest_power)         => "Type it in kW. If the charger can't be turned down, type its highest."
   :setting(:highest_power | :heater_power | :dishwasher_power) => "Type it in kW."
+  :setting(:margin)               => "Type the kW to keep spare when you aim for a step. It lowers the ceiling."
   :continuous(:car)               => "If it's continuous, a plan charges the car in one unbroken run."
   :continuous(_)                  => "If it's continuous, a plan leaves its hours as you entered them."
   :step(_)                        => "Type your grid company's monthly fee for this step. Delete removes it."

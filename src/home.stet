@@ -10,6 +10,7 @@ pub table Appliance | title: Str {
 }
 
 pub type Rating = Kw where 0.1 <= it <= 99.9
+pub type Margin = Kw where 0 <= it <= 9.9
 pub type MorningHour = Int where 0 <= it < noon
 
 // A charger can be turned down, but only so far. Most stop below 6 A, which is 1.4 kW.
@@ -25,7 +26,8 @@ pub data Car { charger: Charger, stay: Stay, need: Charge, is_continuous: Bool }
 // An appliance that's either on or off.
 pub data Switched { power: Rating, is_continuous: Bool }
 
-pub data Home { fuse: Rating, car: Car, heater: Switched, dishwasher: Switched }
+// The margin only matters while a step is aimed for.
+pub data Home { fuse: Rating, car: Car, heater: Switched, dishwasher: Switched, margin: Margin = 0 }
 
 // What runs in one hour. `other` is the rest of the home: heating, cooking, lights and so on.
 pub data Usage { other: Power = 0, car: Power = 0, heater: Bool = false, dishwasher: Bool = false }

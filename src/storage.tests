@@ -23,6 +23,7 @@ test "what's saved is read back" {
 
   var household = Household.new()
   household.tariff.aim = 2
+  household.home.margin = 0.3
   household.peaks[evening("2027-01-03")] = 4.87
   household.prices[moment("2027-10-31T01:00:00Z")] = -1.05
   household.set_schedule(
@@ -33,7 +34,7 @@ test "what's saved is read back" {
   expect load("home.json") == household
 }
 
-test "a file from before there were aims has none" {
+test "a file from before there were aims has none, and no margin" {
   old_file = `
     {
       "home": {
@@ -52,7 +53,8 @@ test "a file from before there were aims has none" {
     }
     `
   Fs.files["home.json"] = copy old_file.bytes
-  expect load("home.json") is some(household) and household.tariff.aim is none
+  household = load("home.json") else panic("the file is there")
+  expect household.tariff.aim is none and household.home.margin == 0
 }
 
 test "of two copies that save at once, one wins and the other is told" {

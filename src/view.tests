@@ -279,6 +279,15 @@ test "the aim stays with the step that starts at the same kW, until that's remov
   expect marked_as_aim(sitting.press(end_key + "2\r")) == []
 }
 
+test "Home has a margin, of less than 10 kW" {
+  var sitting = Sitting()
+  expect cells(sitting.press("\t\t"), " Margin") == "0.0 kW"
+  expect cells(sitting.press(end_key + "0.5\r"), " Margin") == "0.5 kW"
+
+  refused = sitting.press("10\r")
+  expect refused.contains(`"10" isn't from 0 to 9.9 kW`) and cells(refused, " Margin") == "0.5 kW"
+}
+
 test "a charger that's turned down after the hours were entered leaves the car short" {
   expect screen_after("\t\t" + down.repeat(3) + "3.7\r\t\t\t")
     .contains("The car is 10.9 kWh short at 07:00: it gets 11.1 of 22.0 kWh.")
