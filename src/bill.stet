@@ -123,7 +123,7 @@ fn monthly_fees(night: Night, tonight: DailyPeaks) -> List<MonthlyFee> {
   months.map(month => monthly_fee(night.tariff, readings, month))
 }
 
-fn readings_with(night: Night, tonight: DailyPeaks) -> List<Reading> {
+pub fn readings_with(night: Night, tonight: DailyPeaks) -> List<Reading> {
   night.past_peaks + [
     Reading { day: night.evening, peak: as_peak(tonight.evening) },
     Reading { day: night.morning(), peak: as_peak(tonight.morning) },
@@ -138,7 +138,7 @@ pub fn peak_on(night: Night, day: time.Date) -> units.Peak? {
     .max()
 }
 
-fn monthly_fee(tariff: Tariff, readings: [Reading], month: YearMonth) -> MonthlyFee {
+pub fn monthly_fee(tariff: Tariff, readings: [Reading], month: YearMonth) -> MonthlyFee {
   // The fee is that of the step for the peaks that count, and those are all on different days.
   claim result.month == month and result.counted == counted_peaks(readings, month)
   claim result.fee == tariff.steps[tariff.step_for(result.counted.map(reading => reading.peak))].fee

@@ -36,7 +36,7 @@ pub fn days_around(evening: Evening) -> List<Date> {
   days_of(evening.year_month()) + days_of(morning.year_month())
 }
 
-fn days_of(month: YearMonth) -> List<Date> {
+pub fn days_of(month: YearMonth) -> List<Date> {
   claim result.size <= 31
   claim every day: Date { result.has(day) == (day.year_month() == month) }
 

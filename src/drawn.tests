@@ -40,6 +40,15 @@ pub fn family(seed: Int) -> Family {
   Family { household, evening: night }
 }
 
+// The same family with an aim, which is often a step that it has lost or could lose.
+pub fn aiming_family(seed: Int) -> Family {
+  var aiming = family(seed), rng = random.stream(seed, 2)
+  ladder = aiming.household.tariff.steps
+  aiming.household.tariff.aim = ladder[rng.below(ladder.size)].from
+  aiming.household.home.margin = Kw.units(one_of(edit rng, [0, 0, rng.below(10), rng.below(100)]))
+  aiming
+}
+
 pub fn one_of(edit rng: Rng, choices: [Int]) -> Int { choices[rng.below(choices.size)] }
 
 pub fn shifted(date: Date, days: Int) -> Date { date.plus_days(days) else panic("no such date") }

@@ -1,4 +1,4 @@
-// The spec's clock and fee, written plainly for the tests to compare against. It reads a
+// The spec's clock, fee and aim, written plainly for the tests to compare against. It reads a
 // household's entries directly, and calls none of the program's rules. A load is in tenths of a kW.
 import time { Date }
 import ./home { Home, Usage }
@@ -105,12 +105,18 @@ pub fn fees(
   night: [WallHour],
   night_loads: [Int],
 ) -> List<Kroner> {
+  fees_from(household, peaks_with(others, night, night_loads), night)
+    .map(fee => fee else panic("its hours give it a peak"))
+}
+
+// Returns each day's peak once the night's hours are counted, with these loads.
+pub fn peaks_with(others: Map<Date, Int>, night: [WallHour], night_loads: [Int]) -> Map<Date, Int> {
   var peak_by_day = copy others
   for at, hour in night {
     peak_by_day[hour.day] = max(peak_by_day.get(hour.day) else 0, night_loads[at] * 10)
   }
 
-  fees_from(household, peak_by_day, night).map(fee => fee else panic("its hours give it a peak"))
+  peak_by_day
 }
 
 // Returns the fee that these peaks give each month that the hours touch, if it has any of them.
@@ -137,4 +143,48 @@ fn fee_for(household: Household, highest: [Int]) -> Kroner {
   }
 
   fee
+}
+
+// A month is known by its first day, and a step by its position.
+pub data MonthAim { first_day: Date, step: Size, ceiling: Int? }
+
+// Returns the aim of each month that the night touches, or nothing if no aim is set.
+pub fn aims(household: Household, evening: Date) -> List<MonthAim> {
+  steps = household.tariff.steps
+  wanted = steps.find_where(step => household.tariff.aim == step.from) else return []
+  night = hours(evening)
+  idle = schedule(household, evening).map(usage => usage.other.units)
+  peak_by_day = peaks_with(peaks_without(household, evening), night, idle)
+  night.chunks_by(hour => hour.day.month).map(part => {
+    first_day = part[0].day.with_day(1)
+    var step = wanted, room = 0
+    while last_step(household, peak_by_day, evening, first_day, 0) > step { step += 1 }
+    if step == steps.size - 1 { return MonthAim { first_day, step, ceiling: none } }
+
+    while last_step(household, peak_by_day, evening, first_day, room + 1) <= step { room += 1 }
+    MonthAim { first_day, step, ceiling: max(room - household.home.margin.units, 0) }
+  })
+}
+
+// Returns the step that a month ends in, if each of its days from `evening` on reaches `total`.
+pub fn last_step(
+  household: Household,
+  peak_by_day: Map<Date, Int>,
+  evening: Date,
+  first_day: Date,
+  total: Int,
+) -> Int {
+  var peaks = List<Int>()
+  for number in 1..=31 {
+    day = Date.of(first_day.year, first_day.month, number) else break
+    if day >= evening {
+      peaks.push(max(peak_by_day.get(day) else 0, total * 10))
+    } else if peak_by_day.get(day) is some(peak) {
+      peaks.push(peak)
+    }
+  }
+
+  peaks.sort()
+  highest = peaks.last_items(3)
+  household.tariff.steps.count(step => highest.sum() / highest.size >= step.from.units) - 1
 }
