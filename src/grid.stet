@@ -1,5 +1,6 @@
 // Draws the grid of appliances by hour, with a bar for each hour's load below it.
 import extra/tui { Frame, Run, Style }
+import ./aim { Aims }
 import ./app { Cursor, Row, rows }
 import ./bill { StepLines }
 import ./calendar
@@ -16,8 +17,7 @@ const cell_width = 5
 const first_row_line = 2
 const total_line = first_row_line + rows.size
 const step_line = total_line + 1
-const mark_line = step_line + 1
-pub const height = mark_line + 1
+const ceiling_line = step_line + 1  // This is only there if a month has a ceiling.
 
 const eighths = [" ", "▁", "▂", "▃", "▄", "▅", "▆", "▇", "█"]
 
@@ -44,6 +44,17 @@ table level_mark(level: Level) -> Str {
 // An hour that's on the screen, and the column where its cells begin.
 data Column { position: Size, left: Int }
 
+pub fn height(night: Night) -> Size { mark_line(night) + 1 }
+
+fn mark_line(night: Night) -> Size {
+  if with_ceiling(night) is none { step_line + 1 } else { ceiling_line + 1 }
+}
+
+fn with_ceiling(night: Night) -> Aims? {
+  aims = try aim.aims(night)
+  if aims.by_month().any(monthly => monthly.ceiling is not none) { aims } else { none }
+}
+
 // A narrow screen shows the hours up to the departure, and scrolls only to follow the cursor.
 fn visible_columns(night: Night, cursor: Cursor, width: Int) -> List<Column> {
   count = ((width - title_width) / cell_width).clamp(1, night.hours.size)
@@ -59,7 +70,9 @@ fn visible_columns(night: Night, cursor: Cursor, width: Int) -> List<Column> {
 pub fn draw_cells(edit frame: Frame, night: Night, cursor: Cursor) {
   steps = bill.step_lines(night)
   columns = visible_columns(night, cursor, frame.columns)
+  marks_at = mark_line(night)
   draw_headings(edit frame, night, cursor, columns)
+  if with_ceiling(night) is some(aims) { draw_ceiling(edit frame, night, aims, columns) }
   for column in columns {
     hour = night.hours[column.position]
     for index, row in rows {
@@ -77,9 +90,18 @@ pub fn draw_cells(edit frame: Frame, night: Night, cursor: Cursor) {
     level = level_of(night, steps, hour)
     style = palette.for_level(level)
     put_cell(edit frame, column, total_line, Run { text: night.load(hour).text(), style })
-    put_cell(edit frame, column, mark_line, Run { text: level_mark(level), style })
+    put_cell(edit frame, column, marks_at, Run { text: level_mark(level), style })
     limit = steps.on_day_of(hour).map(load => load.text()) else "–"
     put_cell(edit frame, column, step_line, Run { text: limit, style: muted })
+  }
+}
+
+fn draw_ceiling(edit frame: Frame, night: Night, aims: Aims, columns: [Column]) {
+  frame.put(0, ceiling_line, "Ceiling", muted)
+  for column in columns {
+    hour = night.hours[column.position]
+    text = aims.on_day_of(hour).ceiling.map(total => total.text()) else "–"
+    put_cell(edit frame, column, ceiling_line, Run { text, style: muted })
   }
 }
 

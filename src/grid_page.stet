@@ -17,7 +17,7 @@ pub fn show(edit app: App) {
 
   night = app.shown_night()
   ui.canvas(
-    height: :fixed(grid.height),
+    height: :fixed(grid.height(night)),
     (edit frame) => grid.draw_cells(edit frame, night, app.cursor),
   )
   ui.canvas((edit frame) => grid.draw_bars(edit frame, night, app.cursor))

@@ -79,6 +79,39 @@ test "a day that two nights touch has one peak, in its own month, also after a r
   })
 }
 
+fn shows_ceiling(program: HostProcess, evening: Str, morning: Str) {
+  press(program, "", "Ceiling   " + "  {evening}".repeat(7) + "  {morning}".repeat(7))
+}
+
+test "the aim and the margin set each night's ceiling, and outlast a restart" with scenarios {
+  on_machine(() => {
+    down = "\x1b[B"
+    program = start("--night 2027-01-29")
+    program.type_text("\t{down.repeat(2)}4.61\r{down.repeat(3)}4.38\r{down.repeat(2)}4.22\r")
+    program.type_text("\t\t{down} \t\t")
+    shows_ceiling(program, "4.9", "4.9")
+    program.type_text("]")
+    shows_ceiling(program, "5.1", "5.1")
+    program.type_text("]")
+    shows_ceiling(program, "6.0", "4.9")
+
+    _ = tasks.sleep(1s)
+    expect run_command("--timers --night 2027-01-31").stdout
+      .contains("January's ceiling is 6.0 kW.\nFebruary's ceiling is 4.9 kW.\n")
+    program.type_text("\t\t\x1b[F0.3\rq")
+    expect program.wait_for_exit(10s) == 0
+
+    restarted = start("--night 2027-01-29")
+    shows_ceiling(restarted, "4.6", "4.6")
+    press(restarted, "\t\t\t\x1b[F1\r", "1–2 kW")
+    expect screen(restarted).lines().any(line => line.contains("2–5 kW") and line.contains("aim"))
+
+    restarted.type_text("\x1b[H{down.repeat(3)}\x1b[3~\t\t")
+    shows_ceiling(restarted, "9.6", "9.6")
+    press(restarted, "\t\t\t{down.repeat(2)}\x1b[3~", "The aim has been cleared")
+  })
+}
+
 test "the example saves nothing" with scenarios {
   on_machine(() => {
     program = start("--example")

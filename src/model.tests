@@ -166,6 +166,10 @@ pub fn aims(household: Household, evening: Date) -> List<MonthAim> {
   })
 }
 
+pub fn ceiling_at(month_aims: [MonthAim], hour: WallHour) -> Int? {
+  month_aims.first_where(aim => aim.first_day == hour.day.with_day(1))?.ceiling
+}
+
 // Returns the step that a month ends in, if each of its days from `evening` on reaches `total`.
 pub fn last_step(
   household: Household,

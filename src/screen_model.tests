@@ -20,6 +20,7 @@ data Case {
   usage: List<Usage>,
   loads: List<Int>,
   idle: List<Int>,
+  aims: List<model.MonthAim>,
 }
 
 fn Case.new(family: Family) -> Case {
@@ -30,6 +31,7 @@ fn Case.new(family: Family) -> Case {
     hours: model.hours(family.evening),
     loads: model.loads(family.household, family.evening),
     idle: usage.map(each_hour => each_hour.other.units),
+    aims: model.aims(family.household, family.evening),
     usage,
   }
 }
@@ -225,6 +227,19 @@ test "the screen has each hour's total, the night's bill and each month's fee" (
   fee_lines = screen.lines().filter(line => line.contains(" kr  step "))
   expect fee_lines.map(line => Text(line.words().list()[2]))
     == model.fees(case.household, case.others, case.hours, case.loads).map(fee => fee.text())
+}
+
+test "the Ceiling row has each hour's month's ceiling" (seed: Int) {
+  family = drawn.aiming_family(seed)
+  case = Case(family)
+  screen = screen_of(family)
+  ceilings = case.hours.map(hour => model.ceiling_at(case.aims, hour))
+  if ceilings.all(ceiling => ceiling is none) {
+    expect not screen.contains("Ceiling")
+  } else {
+    expect case.cells(screen, "Ceiling")
+      == ceilings.map(ceiling => ceiling.map(tenths => Kw.units(tenths).text()) else "–")
+  }
 }
 
 test "Peaks has each day's entered peak, or else the one from the grids" (seed: Int) {

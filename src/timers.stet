@@ -1,4 +1,5 @@
 // The timer settings that make the appliances follow the grid.
+import ./aim
 import ./bill
 import ./calendar
 import ./findings
@@ -24,9 +25,17 @@ pub fn sheet(night: Night) -> Text {
   }
 
   lines.push("")
+  lines.append(ceilings(night))
   lines.append(findings.about(night).map(finding => finding.text))
   lines.push("Noon to noon adds {in_kroner(bill.night_cost(night))} kr to the bill.")
   lines.join("\n")
+}
+
+fn ceilings(night: Night) -> List<Text> {
+  aims = aim.aims(night) else return []
+  aims.by_month().filter_map(
+    monthly => "{calendar.month_name(monthly.month)}'s ceiling is {try monthly.ceiling} kW."
+  )
 }
 
 fn settings(night: Night, appliance: Appliance) -> List<Text> {

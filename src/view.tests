@@ -379,6 +379,34 @@ test "the other nights' loads go by the current settings" {
   expect screen_after("]\t\t" + down.repeat(6) + "3\r\t\t\t").contains("peaks 11.40, 4.61, 4.38")
 }
 
+// The example on its Grid page, with this margin, and the step at this position as its aim.
+fn aiming(step: Size = 1, margin: Str = "0") -> Sitting {
+  var sitting = Sitting()
+  _ = sitting.press("\t\t{end_key}{margin}\r\t{down.repeat(step)} \t\t")
+  sitting
+}
+
+// Returns a row of the 14 hours that fit on the screen, from 17:00 to 06:00.
+fn row_of(evening: Str, morning: Str) -> Text {
+  ("{evening} ".repeat(7) + "{morning} ".repeat(7)).trim()
+}
+
+test "the grid and the sheet have the ceiling, less the margin" {
+  (step, margin, ceiling) = each((1, "0", "4.9"), (1, "0.5", "4.4"), (2, "0", "9.9"))
+  var sitting = aiming(step, margin)
+  screen = sitting.press("")
+  expect cells(screen, "Ceiling") == row_of(ceiling, ceiling)
+  expect screen.lines().has(" ".repeat(56) + "STEP STEP STEP")
+  expect timers.sheet(sitting.app.night()).lines().filter(line => line.contains("ceiling is"))
+    == ["January's ceiling is {ceiling} kW."]
+}
+
+test "with no aim, or the top step, the grid and the sheet are as they were, whatever the margin" {
+  var sitting = aiming(6, margin: "0.5")
+  expect sitting.press(each("", "\t\t\t{down.repeat(6)} \t\t")) == screen_after("")
+  expect timers.sheet(sitting.app.night()) == timers.sheet(Sitting().app.night())
+}
+
 const all_keys = [
   up,
   down,
