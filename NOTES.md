@@ -38,7 +38,7 @@ None.
 - If the charger's settings have changed since an hour was entered, the car counts as getting no more than its highest power, and nothing below its lowest. The bill and the fuse still go by what was entered, and a warning names those hours.
 - There's no plan if one of its hours has no price, or if the fuse would be overloaded even without the charging that's still to be planned. The screen says why.
 - An overload in an hour that has ended doesn't stop a plan, unless the car has left, so that the night is over. The plan adds nothing to that hour, its peak still counts, and its FUSE mark and warning stay.
-- A crowded screen may cut a warning's list of hours short, and then the bill's last lines. The printed sheet has all the hours.
+- A crowded screen may cut a warning's list of hours short, and then the bill's last lines. At 80 by 24, it takes eight or more warnings to push off the line about a lost aim. The printed sheet has all the hours, and that line.
 - A night that hasn't been changed has the latest earlier night's other use, water heater and dishwasher, and no charging. When the clocks change, each run keeps its length, so it may end an hour earlier or later. With no earlier night, other use is 1 kW.
 - A higher step never has a lower fee. Setting one fee moves any other that would be out of order, and the screen says what those were.
 - If another copy has changed the file, it's read again, and the user is asked to repeat the changes that hadn't been saved. Entries that can't be saved at the end are printed.

@@ -5,7 +5,7 @@ import ./bill { DailyPeaks }
 import ./calendar
 import ./night { Hour, Night }
 import ./peaks { Reading }
-import ./units { Kw, MeteredKw, Peak }
+import ./units { Kw, Load, MeteredKw, Peak }
 
 // A total that a day can reach. No day has a peak above 999.99 kW.
 pub type Total = Kw where 0 <= it <= 999.9
@@ -23,6 +23,11 @@ pub fn Aims.on_day_of(self, hour: Hour) -> Aim {
 
 pub fn Aims.by_month(self) -> List<Aim> {
   if @evening.month == @morning.month { [@evening] } else { [@evening, @morning] }
+}
+
+// Returns how far a load passes the ceiling, or 0.
+pub fn Aim.excess(self, load: Load) -> Kw {
+  if @ceiling is some(ceiling) and load > ceiling { load - ceiling } else { 0 }
 }
 
 // Returns the months' aims, if the family has set one.

@@ -1,4 +1,5 @@
 // What the family should know about a night, in words. The screen and the printout both show these.
+import ./aim
 import ./bill
 import ./calendar
 import ./home { Appliance }
@@ -21,17 +22,18 @@ pub fn about(night: Night) -> List<Finding> {
     )
   }
 
-  all: [Finding?; 8] = [
+  all: [Finding?; 9] = [
     fuse(night),
     charge(night),
     charger(night),
     other_use(night),
     step(night),
+    over_ceiling(night),
     pauses(night),
     away(night),
     prices(night),
   ]
-  all.filter_map(finding => finding).sorted_by(finding => -Int(finding.level))
+  (all.filter_map(finding => finding) + lost_aims(night)).sorted_by(finding => -Int(finding.level))
 }
 
 spec fn is_interrupted(night: Night, appliance: Appliance) -> Bool {
@@ -114,6 +116,25 @@ fn other_use(night: Night) -> Finding? {
   rise = bill.other_use_fee(night)
   if rise == 0 { return none }
   Finding { level: :caution, text: "Other use alone raises the monthly fee by {rise} kr." }
+}
+
+fn over_ceiling(night: Night) -> Finding? {
+  aims = try aim.aims(night)
+  hours = try hours_where(night, hour => {
+    night.load(hour) > hour.usage.other and aims.on_day_of(hour).excess(night.load(hour)) > 0
+  })
+
+  Finding { level: :caution, text: "Over the ceiling at {hours}." }
+}
+
+fn lost_aims(night: Night) -> List<Finding> {
+  wanted = night.tariff.aimed_step() else return []
+  lost = aim.aiming_for(night, wanted).by_month().filter(monthly => monthly.step != wanted)
+  lost.map(monthly => {
+    month = calendar.month_name(monthly.month)
+    (before, after) = (night.tariff.step_name(wanted), night.tariff.step_name(monthly.step))
+    Finding { level: :caution, text: "{month} can't stay in {before}, so its aim is {after}." }
+  })
 }
 
 // A plan adds no pause, but it keeps those that were entered.

@@ -165,38 +165,60 @@ test "a save that fails is shown and tried again, and at the end the entries are
   })
 }
 
+// A month's last night with every kind of warning that needs no aim.
+fn crowded_household() -> Household {
+  evening = helpers.evening("2027-01-31")
+  var household = Household.new()
+  household.home.car.stay.arrival = 5
+  household.home.car.is_continuous = true
+  household.peaks[evening] = 1
+  for hour in calendar.hours_of(evening) {
+    household.usage[hour.start] = Usage { other: 3, car: if hour.clock % 2 == 0 { 99 } else { 0 } }
+  }
+
+  household
+}
+
+const other_warnings: List<Text> = [
+  "Over the 14.4 kW main fuse",
+  "The car is 12.6 kWh short",
+  "The charger can't give",
+  "Other use alone raises the monthly fee by 80.00 kr.",
+  "has a pause: Car.",
+  "The car isn't plugged in",
+  "Left out of the bill",
+]
+
+fn screen_after_failed_save(household: Household) -> Text {
+  write_file("underpeak.json", storage.file_text(household))
+  program = start("--night 2027-01-31")
+  main_host().edit_disk(disk => disk.free_bytes = 0)
+  press(program, "111\r", "Not saved")
+  screen(program)
+}
+
 test "every kind of warning and a failed save are seen at once, on a month's last night"
     with scenarios {
   on_machine(() => {
-    evening = helpers.evening("2027-01-31")
-    var household = Household.new()
-    household.home.car.stay.arrival = 5
-    household.home.car.is_continuous = true
-    household.peaks[evening] = 1
-    for hour in calendar.hours_of(evening) {
-      household.usage[hour.start] = Usage {
-        other: 3,
-        car: if hour.clock % 2 == 0 { 99 } else { 0 },
-      }
+    page = screen_after_failed_save(crowded_household())
+    for words in other_warnings + ["Step up: the monthly fee rises by 2480.00 kr", "January fee"] {
+      expect page.contains(words)
+    }
+  })
+}
+
+test "the ceiling's warning is seen too, and a lost aim doesn't push out any warning"
+    with scenarios {
+  on_machine(() => {
+    var household = crowded_household()
+    household.tariff.aim = 0
+    page = screen_after_failed_save(household)
+    for words in other_warnings + ["Step up: the monthly fee rises by", "Over the ceiling at"] {
+      expect page.contains(words)
     }
 
-    write_file("underpeak.json", storage.file_text(household))
-    program = start("--night 2027-01-31")
-    main_host().edit_disk(disk => disk.free_bytes = 0)
-    press(program, "111\r", "Not saved")
-    for words in [
-      "Over the 14.4 kW main fuse",
-      "The car is 12.6 kWh short",
-      "The charger can't give",
-      "Other use alone raises the monthly fee by 80.00 kr.",
-      "Step up: the monthly fee rises by 2480.00 kr",
-      "has a pause: Car.",
-      "The car isn't plugged in",
-      "Left out of the bill",
-      "January fee",
-    ] {
-      expect screen(program).contains(words)
-    }
+    expect run_command("--timers --night 2027-01-31").stdout
+      .contains("January can't stay in 0–2 kW, so its aim is 2–5 kW.")
   })
 }
 

@@ -1,6 +1,7 @@
 // Reads the screen of a drawn household, and compares it with the model's fee.
 import random
 import time { Date }
+import ./calendar
 import ./drawn { Family }
 import ./home { Usage }
 import ./household { Household }
@@ -239,6 +240,41 @@ test "the Ceiling row has each hour's month's ceiling" (seed: Int) {
   } else {
     expect case.cells(screen, "Ceiling")
       == ceilings.map(ceiling => ceiling.map(tenths => Kw.units(tenths).text()) else "–")
+  }
+}
+
+test "just the hours in which an appliance runs above the ceiling are warned of" (seed: Int) {
+  family = drawn.aiming_family(seed)
+  case = Case(family)
+  is_over = case.positions().map(at => {
+    usage = case.usage[at]
+    (usage.car > 0 or usage.heater or usage.dishwasher)
+      and model.ceiling_at(case.aims, case.hours[at]) is some(ceiling)
+      and case.loads[at] > ceiling
+  })
+
+  for page in [screen_of(family), timers.sheet(family.household.night(family.evening))] {
+    if is_over.has(true) {
+      expect says(page, "Over the ceiling at {case.spans(is_over)}.")
+    } else {
+      expect not page.contains("Over the ceiling")
+    }
+  }
+
+  expect screen_of(family, (80, 24)).contains("Over the ceiling at") == is_over.has(true)
+}
+
+test "the screen and the sheet name just the months that have lost the aim" (seed: Int) {
+  family = drawn.aiming_family(seed)
+  rates = family.household.tariff
+  lost = Case(family).aims.filter(aim => rates.aim != rates.steps[aim.step].from)
+  for page in [screen_of(family, (80, 24)), timers.sheet(family.household.night(family.evening))] {
+    said = page.lines().filter(line => line.contains("can't stay in"))
+    expect said.size == lost.size
+    for at, aim in lost {
+      expect said[at].starts_with(calendar.month_name(aim.first_day.year_month()))
+      expect said[at].ends_with("so its aim is {rates.step_name(aim.step)}.")
+    }
   }
 }
 

@@ -401,6 +401,34 @@ test "the grid and the sheet have the ceiling, less the margin" {
     == ["January's ceiling is {ceiling} kW."]
 }
 
+test "hours that were entered above the ceiling are warned of, beside the step" {
+  var sitting = aiming()
+  for page in [sitting.press(""), timers.sheet(sitting.app.night())] {
+    expect page.contains("because of 02:00–05:00.\nOver the ceiling at 02:00–05:00.\n")
+  }
+
+  // An hour that's right on the ceiling isn't over it, and nor is one with only other use.
+  expect not sitting.press(down + "5.0\r" + down + right.repeat(8) + "1.9 1.9 3.6\r")
+    .contains("Over the")
+}
+
+// Enters a peak for 10 January, and comes back to the Grid.
+fn peak_on_the_10th(peak: Str) -> Text { "\t{down.repeat(9)}{peak}\r{shift_tab}" }
+
+test "a month that has lost its aim gets the lowest step that's left, and the setting stays" {
+  var sitting = aiming()
+  tight = sitting.press(peak_on_the_10th("6.00"))
+  expect cells(tight, "Ceiling") == row_of("4.3", "4.3") and not tight.contains("can't stay")
+
+  lost = sitting.press(peak_on_the_10th("7.00"))
+  expect cells(lost, "Ceiling") == row_of("9.9", "9.9")
+  for page in [lost, timers.sheet(sitting.app.night())] {
+    expect page.contains("January can't stay in 2–5 kW, so its aim is 5–10 kW.")
+  }
+
+  expect marked_as_aim(sitting.press("\t\t\t")) == ["2–5 kW"]
+}
+
 test "with no aim, or the top step, the grid and the sheet are as they were, whatever the margin" {
   var sitting = aiming(6, margin: "0.5")
   expect sitting.press(each("", "\t\t\t{down.repeat(6)} \t\t")) == screen_after("")
