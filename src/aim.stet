@@ -49,6 +49,11 @@ fn month_aim(night: Night, month: YearMonth, wanted: Size) -> Aim {
   Aim { month, step, ceiling: max(room - night.home.margin, 0) }
 }
 
+// Whether either month's aim would be lost if the night had these peaks.
+pub fn Aims.are_lost_by(self, night: Night, tonight: DailyPeaks) -> Bool {
+  @by_month().any(aim => final_step(night, tonight, aim.month, 0) > aim.step)
+}
+
 // Returns the step that a month ends in if the night has these peaks, and every remaining day
 // reaches `total`. A day with a higher peak keeps it.
 fn final_step(night: Night, tonight: DailyPeaks, month: YearMonth, total: Total) -> Size {

@@ -1,4 +1,5 @@
 // The state of the interface, and what the user can do to it. It knows nothing of keys or screens.
+import ./aim
 import ./calendar { Evening }
 import ./entry { Mistake }
 import ./fields { Field }
@@ -196,7 +197,7 @@ pub fn App.propose(edit self, now: Moment) {
   night = @night()
   @page = :grid
   @proposal = none
-  plan = planner.propose(night, now) catch refusal {
+  plan = planner.propose(night, now, aim.aims(night)) catch refusal {
     @message = "No plan: {refusal.reason()}."
     return
   }

@@ -19,7 +19,7 @@ pub fn DailyPeaks.on_day_of(self, hour: Hour) -> Load {
   if hour.is_morning() { @morning } else { @evening }
 }
 
-fn DailyPeaks.raised(self, hour: Hour, load: Load) -> DailyPeaks {
+pub fn DailyPeaks.raised(self, hour: Hour, load: Load) -> DailyPeaks {
   if hour.is_morning() {
     DailyPeaks { ..self, morning: max(@morning, load) }
   } else {

@@ -52,6 +52,13 @@ pub fn outside_window(night: Night, hour: Hour) -> Usage {
   if night.is_plugged_in(hour) { hour.usage } else { Usage { ..hour.usage, car: 0 } }
 }
 
+// Whether an hour has the car in it, or an appliance that a plan may move.
+pub fn has_movable(house: home.Home, usage: Usage) -> Bool {
+  usage.car > 0
+    or (usage.heater and not house.heater.is_continuous)
+    or (usage.dishwasher and not house.dishwasher.is_continuous)
+}
+
 pub fn keeps_the_rules(night: Night, window: Window, plan: [Usage]) -> Bool {
   plan.size == night.hours.size
     and window.end <= plan.size

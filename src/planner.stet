@@ -3,6 +3,11 @@
 // Higher peaks never make the energy dearer, and never make the fee cheaper. So no plan whose peaks
 // are in some range can beat the energy cost at the top of that range plus the fee at its bottom.
 // The search halves the range with the best such bound, until a real plan meets it.
+//
+// With an aim, losing it and passing the ceiling take the fee's place, and higher peaks never help
+// with those either. A range is of the peaks in just the hours where the plan puts something, since
+// the other hours may be above the ceiling without counting against it.
+import ./aim { Aims }
 import ./bill { DailyPeaks }
 import ./home { Usage }
 import ./night { Hour, Night }
@@ -24,15 +29,27 @@ pub fn Refusal.reason(self) -> Text {
 }
 
 // Plans are compared by these in turn, and lower is better.
-data Score { shortfall: Kw, cost: Cost, switches_changed: Int, higher_peak: Load, lower_peak: Load }
+data Score {
+  shortfall: Kw,
+  loses_aim: Bool,
+  over_ceiling: Kw,
+  cost: Cost,
+  switches_changed: Int,
+  higher_peak: Load,
+  lower_peak: Load,
+}
+
 Score is Ordered
+
+// `fixed` has the peaks of what a plan can't move.
+data Search { night: read Night, window: Window, fixed: DailyPeaks, aims: Aims? }
 
 // The plans whose peaks are from `low` to `high`. None of them scores better than `bound`. `plan`
 // is the best schedule under `high`, or under the top of the range that this one was cut from.
 data PeakRange { low: DailyPeaks, high: DailyPeaks, plan: List<Usage>, bound: Score }
 
 // Returns what should run in each hour of the night.
-pub fn propose(night: Night, now: Moment) -> List<Usage> {
+pub fn propose(night: Night, now: Moment, aims: Aims?) -> List<Usage> {
   claim if succeeds { keeps_the_rules(night, open_hours(night, now), result) }
 
   // The grid with the plan in it never overloads the fuse, except in an hour that's past. That
@@ -100,7 +117,11 @@ pub fn propose(night: Night, now: Moment) -> List<Usage> {
     fail Refusal.over_fuse(hour)
   }
 
-  plan = search(night, window, bill.daily_peaks(fixed)) else fail Refusal.no_room
+  search = Search { night, window, fixed: bill.daily_peaks(fixed), aims }
+  cheapest = schedule.best_under(night, window, search.highest()) else fail Refusal.no_room
+  plan = search.best(cheapest)
+    else Search { ..search, aims: none }.best(cheapest)
+    else panic("there's no aim to lose")
   if not keeps_the_rules(night, window, plan) { panic("the search broke a rule") }
   plan
 }
@@ -130,54 +151,91 @@ fn without_movable(night: Night, window: Window) -> Night {
   night.with_schedule(fixed)
 }
 
-fn search(night: Night, window: Window, lowest: DailyPeaks) -> List<Usage>? {
-  // An hour that has ended may have left its day's peak above the fuse.
-  fuse = night.home.fuse
-  highest = DailyPeaks { evening: max(lowest.evening, fuse), morning: max(lowest.morning, fuse) }
-  cheapest = try schedule.best_under(night, window, highest)
-  var ranges: List<PeakRange> = [PeakRange(night, lowest, highest, cheapest)]
+// An hour that has ended may have left its day's peak above the fuse.
+fn Search.highest(self) -> DailyPeaks {
+  fuse = @night.home.fuse
+  DailyPeaks { evening: max(@fixed.evening, fuse), morning: max(@fixed.morning, fuse) }
+}
+
+// A plan gains nothing by going lower than both its day's fixed peak and the ceiling.
+fn Search.lowest(self) -> DailyPeaks {
+  aims = @aims else return @fixed
+  DailyPeaks {
+    evening: @fixed.evening - aims.evening.excess(@fixed.evening),
+    morning: @fixed.morning - aims.morning.excess(@fixed.morning),
+  }
+}
+
+// Returns the best plan, or none if all that charge the car as fully as possible lose an aim.
+// `cheapest` is the best schedule under the highest peaks.
+fn Search.best(self, cheapest: [Usage]) -> List<Usage>? {
+  var ranges: List<PeakRange> = [@range(@lowest(), @highest(), copy cheapest)]
   loop {
     next =
       ranges.find_min_by(range => range.bound) else panic("the best plan's range is never dropped")
     PeakRange { low, high, plan, bound } = ranges.swap_remove(next)
-    reached = bill.daily_peaks(night.with_schedule(plan))
-    if score(night, plan, reached) <= bound { return plan }
+    if bound.loses_aim { return none }
+
+    reached = @peaks_of(plan)
+    if @score(plan, reached) <= bound { return plan }
 
     if reached.evening <= high.evening and reached.morning <= high.morning {
-      for (bottom, top) in halves(low, high) {
-        ranges.push(PeakRange(night, bottom, top, copy plan))
-      }
-    } else if schedule.best_under(night, window, high) is some(fitting) {
-      ranges.push(PeakRange(night, low, high, fitting))
+      for (bottom, top) in halves(low, high) { ranges.push(@range(bottom, top, copy plan)) }
+    } else if schedule.best_under(@night, @window, high) is some(fitting) {
+      ranges.push(@range(low, high, fitting))
     }
   }
 }
 
-fn PeakRange.new(
-  night: Night,
-  low: DailyPeaks,
-  high: DailyPeaks,
-  take plan: List<Usage>,
-) -> PeakRange {
-  bound = score(night, plan, low)
+fn Search.range(self, low: DailyPeaks, high: DailyPeaks, take plan: List<Usage>) -> PeakRange {
+  bound = @score(plan, low)
   PeakRange { low, high, plan, bound }
 }
 
-// Scores a plan as if it had these peaks.
-fn score(night: Night, plan: [Usage], peaks: DailyPeaks) -> Score {
-  planned = night.with_schedule(plan)
+// Returns the peaks of the hours in which a plan puts something.
+fn Search.peaks_of(self, plan: [Usage]) -> DailyPeaks {
+  var peaks = DailyPeaks {}
+  for at in @window.start..@window.end {
+    if plan_rules.has_movable(@night.home, plan[at]) {
+      peaks = peaks.raised(@night.hours[at], @night.home.load(plan[at]))
+    }
+  }
+
+  peaks
+}
+
+// Scores a plan as if the hours in which it puts something had these peaks.
+fn Search.score(self, plan: [Usage], own: DailyPeaks) -> Score {
+  planned = @night.with_schedule(plan)
   var switches_changed = 0
-  for at, hour in night.hours {
+  for at, hour in @night.hours {
     switches_changed += schedule.switches_changed(hour.usage, plan[at])
   }
 
-  Score {
+  peaks = DailyPeaks {
+    evening: max(own.evening, @fixed.evening),
+    morning: max(own.morning, @fixed.morning),
+  }
+
+  var score = Score {
     shortfall: planned.shortfall(),
-    cost: bill.energy_cost(planned) + units.as_cost(bill.total_fee(night, peaks)),
+    loses_aim: false,
+    over_ceiling: 0,
+    cost: bill.energy_cost(planned),
     switches_changed,
     higher_peak: max(peaks.evening, peaks.morning),
     lower_peak: min(peaks.evening, peaks.morning),
   }
+
+  // A family that aims for a step has accepted its fee.
+  if @aims is some(aims) {
+    score.loses_aim = aims.are_lost_by(@night, peaks)
+    score.over_ceiling = max(aims.evening.excess(own.evening), aims.morning.excess(own.morning))
+  } else {
+    score.cost += units.as_cost(bill.total_fee(@night, peaks))
+  }
+
+  score
 }
 
 // Cuts a range in two along its longer side.

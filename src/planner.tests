@@ -2,7 +2,9 @@ import ./helpers { at, moment, quiet_night }
 
 const early = Moment.epoch()
 
-fn planned(night: Night, now: Moment = early) -> Night { night.with_schedule(propose(night, now)) }
+fn planned(night: Night, now: Moment = early) -> Night {
+  night.with_schedule(propose(night, now, aim.aims(night)))
+}
 
 fn hours_when(night: Night, is_on: fn(Usage) -> Bool) -> List<Int> {
   night.hours.filter(hour => is_on(hour.usage)).map(hour => Int(hour.clock))
@@ -90,19 +92,19 @@ test "a plan needs prices for its own hours only" {
   expect planned(night).shortfall() == 0
 
   night.hours[at(6)].price = none
-  expect propose(night, early) fails :no_price(Hour { clock: 6, .. })
+  expect propose(night, early, none) fails :no_price(Hour { clock: 6, .. })
 }
 
 test "there's no plan if the fuse can't be kept" {
   var night = quiet_night()
   clock = each(13, 23)
   night.hours[at(clock)].usage = Usage { other: 14, dishwasher: true }
-  expect propose(night, early) fails :over_fuse(_)
+  expect propose(night, early, none) fails :over_fuse(_)
 
   night.hours[at(clock)].usage = Usage { other: 1 }
   night.hours[at(1)].usage.heater = true
   night.home.fuse = 2.9
-  expect propose(night, early) fails :no_room
+  expect propose(night, early, none) fails :no_room
 }
 
 test "charging that was entered while the car is away doesn't stay as a second run" {
@@ -111,4 +113,22 @@ test "charging that was entered while the car is away doesn't stay as a second r
   for clock in [16, 17, 18, 7] { night.hours[at(clock)].usage.car = 7.4 }
   for clock in [1, 2, 3] { night.hours[at(clock)].price = 10 }
   expect car_hours(planned(night)) == [1, 2, 3]
+}
+
+test "an hour that's above the ceiling by what can't be moved gives a plan no licence to follow it" {
+  var night = quiet_night(past_peaks: [3, 3, 3])
+  night.tariff.aim = 2
+  night.hours[at(6)].usage = Usage { other: 5, dishwasher: true }
+  night.hours[at(3)].price = 10
+  expect planned(night).hours[at(3)].usage.car == 3.9  // The ceiling is 4.9.
+}
+
+test "a plan that would lose the aim by its begun hours is the one that no aim gives" {
+  var night = quiet_night(past_peaks: [4.6, 4.4, 4.1])
+  night.hours[at(17)].usage.car = 7.4
+  night.hours[at(3)].price = 10
+  now = moment("2027-01-08T17:30:00+01:00")
+  without_aim = planned(night, now).schedule()
+  night.tariff.aim = 2
+  expect planned(night, now).schedule() == without_aim and without_aim[at(3)].car == 7.4
 }

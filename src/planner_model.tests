@@ -2,6 +2,7 @@
 // tenths of a kW and thousandths of an øre, and calls none of the program's rules.
 import random { Rng }
 import time
+import ./aim
 import ./drawn { Family, one_of }
 import ./home { Car, Charger, Home, Stay, Switched, Usage }
 import ./household { Household }
@@ -20,6 +21,7 @@ data World {
   entered: List<Usage>,
   open: List<Int>,
   past: List<Int>,
+  aims: List<model.MonthAim>,
 }
 
 fn World.new(take family: Family, now: Moment) -> World {
@@ -33,7 +35,8 @@ fn World.new(take family: Family, now: Moment) -> World {
     List.filled_by(hours.size, at => at).filter(at => not is_over and hours[at].start + 1h <= now)
   entered = model.schedule(family.household, family.evening)
   others = model.peaks_without(family.household, family.evening)
-  World { family, others, now, hours, entered, open, past }
+  aims = model.aims(family.household, family.evening)
+  World { family, others, now, hours, entered, open, past, aims }
 }
 
 fn World.house(self) -> Home { @family.household.home }
@@ -43,7 +46,14 @@ fn World.price(self, at: Int) -> Ore? {
 }
 
 fn World.propose(self) -> List<Usage> {
-  planner.propose(@family.household.night(@family.evening), @now)
+  night = @family.household.night(@family.evening)
+  planner.propose(night, @now, aim.aims(night))
+}
+
+fn World.without_aim(self) -> World {
+  var family = copy @family
+  family.household.tariff.aim = none
+  World(family, @now)
 }
 
 // Returns what was entered, less any charging for which the car isn't there.
@@ -95,12 +105,26 @@ fn World.is_allowed(self, plan: [Usage]) -> Bool {
 }
 
 // Plans are compared by these in turn.
-data Outcome { shortfall: Int, bill: Int, moved: Int, higher_peak: Int, lower_peak: Int }
+data Outcome {
+  shortfall: Int,
+  loses_aim: Bool,
+  over_ceiling: Int,
+  bill: Int,
+  moved: Int,
+  higher_peak: Int,
+  lower_peak: Int,
+}
+
 Outcome is Ordered
 
 fn World.outcome(self, plan: [Usage]) -> Outcome {
   loads = plan.map(usage => model.load(@house(), usage))
-  var bill = model.fees(@family.household, @others, @hours, loads).sum(fee => fee.units * 1000)
+  var bill = if @aims.is_empty() {
+    model.fees(@family.household, @others, @hours, loads).sum(fee => fee.units * 1000)
+  } else {
+    0
+  }
+
   var moved = 0, evening = 0, morning = 0
   for at, load in loads {
     bill += load * (@price(at) else 0).units
@@ -111,11 +135,24 @@ fn World.outcome(self, plan: [Usage]) -> Outcome {
 
   Outcome {
     shortfall: max(@house().car.need.units - model.charged(@house(), @hours, plan), 0),
+    loses_aim: @aims.any(month => {
+      peaks = model.peaks_with(@others, @hours, loads)
+      model.last_step(@family.household, peaks, @family.evening, month.first_day, 0) > month.step
+    }),
+    over_ceiling: @open.map(at => @over_ceiling(at, plan[at])).max() else 0,
     bill,
     moved,
     higher_peak: max(evening, morning),
     lower_peak: min(evening, morning),
   }
+}
+
+// An open hour only counts if it uses more than the least that a plan could leave in it.
+fn World.over_ceiling(self, at: Int, usage: Usage) -> Int {
+  ceiling = model.ceiling_at(@aims, @hours[at]) else return 0
+  load = model.load(@house(), usage)
+  if @switchings(at).all(other => model.load(@house(), other) >= load) { return 0 }
+  max(load - ceiling, 0)
 }
 
 fn World.every_schedule(self) -> List<List<Usage>> {
@@ -223,21 +260,49 @@ test "no schedule is better than the plan, whenever and on whichever night it's 
   for _ in 0..10 { expect_the_best(tiny_world(edit rng)) }
 }
 
+test "with an aim, no schedule is better than the plan either" (seed: Int) {
+  set_time_limit(120s)
+  var rng = random.new(seed)
+  for _ in 0..10 {
+    World { family, now, .. } = tiny_world(edit rng)
+    var aiming = copy family
+    aiming.household.tariff.aim = MeteredKw.units(rng.below(5) * 15)
+    aiming.household.home.margin = Kw.units(one_of(edit rng, [0, 0, 1, 2]))
+
+    // These steps are far enough apart for a plan to pass a ceiling and still keep the aim.
+    if rng.chance(0.7) {
+      width = rng.between(20, 60)
+      aiming.household.tariff = Tariff {
+        steps: List.filled_by(3, step => Step {
+          from: MeteredKw.units(step * width),
+          fee: Kroner.units(step * 5),
+        }),
+        aim: MeteredKw.units(rng.below(2) * width),
+      }
+    }
+
+    expect_the_best(World(aiming, now))
+  }
+}
+
 fn expect_the_best(world: World) {
   if world.open.first_where(at => world.price(at) is none) is some(unpriced) {
     expect world.propose() fails :no_price(hour) and hour.start == world.hours[unpriced].start
     return
   }
 
-  best = world.every_schedule().map(schedule => world.outcome(schedule)).min()
-  if best is none {
+  best = world.every_schedule().map(schedule => world.outcome(schedule)).min() else {
     expect world.propose() fails :over_fuse(_) | :no_room
     return
   }
 
   plan = world.propose()
   expect world.is_allowed(plan)
-  expect world.outcome(plan) == best
+  if best.loses_aim {
+    expect plan == world.without_aim().propose()
+  } else {
+    expect world.outcome(plan) == best
+  }
 }
 
 // The hours that the water heater and the dishwasher have had, and the car's runs so far.
@@ -303,7 +368,17 @@ test "on a whole night in an ordinary home, a plan is only short if every schedu
   set_time_limit(120s)
   family = drawn.family(seed)
   var rng = random.stream(seed, 1)
-  world = World(family, some_time(edit rng, family.evening))
+  expect_the_fullest(World(family, some_time(edit rng, family.evening)))
+}
+
+test "an aim never leaves the car shorter, or the family without a plan" (seed: Int) {
+  set_time_limit(120s)
+  family = drawn.aiming_family(seed)
+  var rng = random.stream(seed, 1)
+  expect_the_fullest(World(family, some_time(edit rng, family.evening)))
+}
+
+fn expect_the_fullest(world: World) {
   most = world.most_charge() else {
     expect world.propose() fails :over_fuse(_) | :no_room
     return
@@ -313,8 +388,11 @@ test "on a whole night in an ordinary home, a plan is only short if every schedu
   expect world.is_allowed(plan)
   expect world.outcome(plan).shortfall == max(world.house().car.need.units - most, 0)
 
+  outcome = world.outcome(plan)
+  if outcome.loses_aim { expect plan == world.without_aim().propose() }
+
   // A family whose own hours keep the rules is never offered worse ones.
-  if world.is_allowed(world.kept()) { expect world.outcome(plan) <= world.outcome(world.kept()) }
+  if world.is_allowed(world.kept()) { expect_no_worse(outcome, world.outcome(world.kept())) }
 
   // Nor does it help to move a little of the charge from one hour to another.
   for from in world.open.filter(at => plan[at].car > 0) {
@@ -322,7 +400,12 @@ test "on a whole night in an ordinary home, a plan is only short if every schedu
       var nudged = copy plan
       nudged[from].car -= 0.1
       nudged[to].car += 0.1
-      if world.is_allowed(nudged) { expect world.outcome(plan) <= world.outcome(nudged) }
+      if world.is_allowed(nudged) { expect_no_worse(outcome, world.outcome(nudged)) }
     }
   }
+}
+
+// Among plans that lose an aim, the aim's order doesn't apply.
+fn expect_no_worse(plan: Outcome, other: Outcome) {
+  expect plan <= other or (plan.loses_aim and other.loses_aim)
 }

@@ -1,5 +1,6 @@
 // Finds the best schedule under a given limit for each day, by dynamic programming over the hours.
-// It knows nothing of the monthly fee.
+// The limit only applies to the hours in which it puts something. It knows nothing of the monthly
+// fee.
 import ./bill { DailyPeaks }
 import ./costs { Costs, Offer }
 import ./home { Usage }
@@ -135,7 +136,9 @@ fn Problem.choice(self, stage: Stage, usage: Usage, is_charging: Bool) -> Choice
   hour = @night.hours[stage.at]
   car = @night.home.car
   load = @night.home.load(usage).units
-  room = min(@limits.on_day_of(hour).units, @night.home.fuse.units) - load
+  fuse = @night.home.fuse.units
+  is_limited = is_charging or plan_rules.has_movable(@night.home, usage)
+  room = (if is_limited { min(@limits.on_day_of(hour).units, fuse) } else { fuse }) - load
   least = if is_charging { car.charger.lowest.units } else { 0 }
   if room < least or (is_charging and stage.car is :stopped) { return none }
 

@@ -8,6 +8,8 @@ import ./storage
 import ./timers
 import ./helpers { at, moment }
 import ./sitting { Sitting, delete, down, end_key, escape, home_key, left, right, shift_tab, up }
+import ./units
+import ./bill
 
 fn screen_after(keys: Str) -> Text {
   var sitting = Sitting()
@@ -427,6 +429,71 @@ test "a month that has lost its aim gets the lowest step that's left, and the se
   }
 
   expect marked_as_aim(sitting.press("\t\t\t")) == ["2–5 kW"]
+}
+
+// Types the car's need, and comes back to the Grid.
+fn need_of(charge: Str) -> Text { "\t\t{charge}\r{shift_tab}{shift_tab}" }
+
+fn peaks_shown(sitting: Sitting) -> (units.Load, units.Load) {
+  peaks = bill.daily_peaks(sitting.app.shown_night())
+  (peaks.evening, peaks.morning)
+}
+
+test "a plan is the cheapest under the ceiling" {
+  var sitting = aiming()
+  screen = sitting.press("p")
+  expect cells(screen, "Total kW") == "3.9 3.1 2.6 2.4 2.1 4.9 4.9 4.9 4.9 4.9 4.9 4.9 4.9 2.2"
+  expect screen.contains("The car has its 22.0 kWh") and not screen.contains("Over the ceiling")
+  expect cells(screen, "This night").starts_with("85.90 kr")
+}
+
+test "a plan keeps the margin, but only while there's an aim" {
+  var sitting = aiming(margin: "0.5")
+  expect cells(sitting.press("p"), "This night").starts_with("87.50 kr")
+
+  screen = sitting.press("{escape}\t\t\t{down} p")
+  expect cells(screen, "This night").starts_with("84.53 kr") and peaks_shown(sitting).1 == 6.0
+  expect screen == screen_after("p")
+}
+
+test "a plan doesn't weigh the fee of the step that's aimed for" {
+  var sitting = aiming(2)
+  screen = sitting.press("p")
+  expect peaks_shown(sitting).1 == 9.9 and screen.contains("the monthly fee rises by 140.00 kr")
+  expect cells(screen, "This night").starts_with("222.92 kr 82.92 for energy")
+}
+
+test "a plan passes the ceiling by as little as it can, and the next night's allows for that" {
+  var sitting = aiming()
+  screen = sitting.press(need_of("36") + "p")
+  expect peaks_shown(sitting) == (5.1, 5.1) and screen.contains("Over the ceiling at 19:00–07:00.")
+  expect cells(screen, "This night").starts_with("104.47 kr")
+  expect cells(sitting.press("\r]"), "Ceiling") == row_of("4.7", "4.7")
+}
+
+test "a plan passes the ceiling by more before it loses the aim" {
+  var sitting = aiming()
+  screen = sitting.press(need_of("37.5") + "p")
+  expect peaks_shown(sitting) == (5.0, 5.3) and cells(screen, "This night").starts_with("106.06 kr")
+  expect cells(screen, "January fee").starts_with("210.00 kr")
+}
+
+test "if no plan keeps the step, it's the one that no aim gives" {
+  (need, says) = each(
+    ("40", ["236.96 kr", "Step up: the monthly fee", "Over the ceiling at", "10.40"][..]),
+    ("120", ["The car is 16.4 kWh short"][..]),
+  )
+  var sitting = aiming(), without_aim = Sitting()
+  screen = sitting.press(need_of(need) + "p")
+  _ = without_aim.press(need_of(need) + "p")
+  expect sitting.app.shown_night().schedule() == without_aim.app.shown_night().schedule()
+  for words in says { expect screen.contains(words) }
+}
+
+test "a plan goes by the month's peaks so far, and by the aim that's left" {
+  (peak, cost) = each(("6.00", "89.32 kr"), ("7.00", "82.92 kr"))
+  var sitting = aiming()
+  expect cells(sitting.press(peak_on_the_10th(peak) + "p"), "This night").starts_with(cost)
 }
 
 test "with no aim, or the top step, the grid and the sheet are as they were, whatever the margin" {
