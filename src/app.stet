@@ -3,6 +3,7 @@ import ./aim
 import ./calendar { Evening }
 import ./entry { Mistake }
 import ./fields { Field }
+import ./higher_aim { Tradeoff }
 import ./home { Appliance, Usage }
 import ./household { Household }
 import ./night { Hour, Night }
@@ -32,7 +33,7 @@ pub const rows: [Row; 5] = [
 pub data Cursor { row: Size = 0, hour: Size = 0 }
 
 // A plan that's on the screen, but hasn't been accepted.
-pub data Proposal { plan: List<Usage>, window: Window }
+pub data Proposal { plan: List<Usage>, window: Window, tradeoff: Tradeoff? }
 
 pub type App {
   pub readonly household: Household,
@@ -202,7 +203,8 @@ pub fn App.propose(edit self, now: Moment) {
     return
   }
 
-  @proposal = Proposal { plan, window: open_hours(night, now) }
+  tradeoff = higher_aim.tradeoff(night, now, plan)
+  @proposal = Proposal { plan, window: open_hours(night, now), tradeoff }
 }
 
 // A plan that was left on the screen may count on an hour that has since begun, or be for a night

@@ -25,6 +25,7 @@ pub fn show(edit app: App) {
     ui.text(finding.text, style: palette.for_level(finding.level))
   }
 
+  if app.proposal?.tradeoff is some(tradeoff) { ui.text(tradeoff.sentence()) }
   show_bill(night)
   if app.draft is none { handle_arrows(edit app, night) }
 }

@@ -278,6 +278,47 @@ test "the screen and the sheet name just the months that have lost the aim" (see
   }
 }
 
+// Returns the screen with a plan on it, and that plan's energy cost in thousandths of an øre.
+fn proposed(family: Family) -> (Text, Int)? {
+  var sitting = Sitting.of(family, (80, 24))
+  screen = sitting.press("p")
+  plan = try sitting.app.proposal?.plan
+  var cost = 0
+  for at, hour in model.hours(family.evening) {
+    cost += model.load(family.household.home, plan[at]) * family.household.prices[hour.start].units
+  }
+
+  (screen, cost)
+}
+
+test "one step higher saves what setting that aim does, on each morning that's left" (seed: Int) {
+  set_time_limit(120s)
+  var family = drawn.aiming_family(seed)
+  family.household.home.heater.is_continuous = true  // Moving both is slow, and tested elsewhere.
+  (screen, cost) = proposed(family) else return
+  steps = copy family.household.tariff.steps
+  step = (Case(family).aims.last() else panic("it has an aim")).step
+  if step == steps.size - 1 {
+    expect not screen.contains("One step higher")
+    return
+  }
+
+  family.household.tariff.aim = steps[step + 1].from
+  (_, higher_cost) = proposed(family) else panic("an aim took the plan away")
+  morning = drawn.shifted(family.evening, 1)
+  var nights = 0
+  while drawn.shifted(morning, nights).month == morning.month { nights += 1 }
+
+  saving = Kroner.units(((cost - higher_cost) * nights + 500) / 1000)
+  if saving > 0 {
+    count = if nights == 1 { "1 such night" } else { "{nights} such nights" }
+    added = steps[step + 1].fee - steps[step].fee
+    expect says(screen, "One step higher would save {saving} kr in {count}, and cost {added} kr.")
+  } else {
+    expect not screen.contains("One step higher")
+  }
+}
+
 test "Peaks has each day's entered peak, or else the one from the grids" (seed: Int) {
   family = drawn.family(seed)
   case = Case(family)

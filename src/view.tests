@@ -496,6 +496,25 @@ test "a plan goes by the month's peaks so far, and by the aim that's left" {
   expect cells(sitting.press(peak_on_the_10th(peak) + "p"), "This night").starts_with(cost)
 }
 
+test "what one step higher would save is only shown while a plan is proposed" {
+  (margin, saving) = each(("0", "50.61"), ("0.5", "75.92"))
+  var sitting = aiming(1, margin)
+  expect not sitting.press("").contains("One step higher")
+
+  screen = sitting.press("p")
+  expect screen.contains(
+    "One step higher would save {saving} kr in 17 such nights, and cost 140.00 kr."
+  )
+  expect not sitting.press(each("\r", escape)).contains("One step higher")
+}
+
+test "nothing is said of a higher step if there's none, or it saves nothing" {
+  (step, keys) = each((6, ""), (3, ""), (1, need_of("120")))
+  var sitting = aiming(step)
+  screen = sitting.press(keys + "p")
+  expect screen.contains("Proposed plan") and not screen.contains("One step higher")
+}
+
 test "with no aim, or the top step, the grid and the sheet are as they were, whatever the margin" {
   var sitting = aiming(6, margin: "0.5")
   expect sitting.press(each("", "\t\t\t{down.repeat(6)} \t\t")) == screen_after("")
