@@ -31,7 +31,11 @@ pub fn Aim.excess(self, load: Load) -> Kw {
 }
 
 // Returns the months' aims, if the family has set one.
-pub fn aims(night: Night) -> Aims? { aiming_for(night, try night.tariff.aimed_step()) }
+pub fn aims(night: Night) -> Aims? {
+  claim (result is none) == (night.tariff.aim is none)
+
+  aiming_for(night, try night.tariff.aimed_step())
+}
 
 pub fn aiming_for(night: Night, wanted: Size) -> Aims {
   Aims {
@@ -41,12 +45,59 @@ pub fn aiming_for(night: Night, wanted: Size) -> Aims {
 }
 
 fn month_aim(night: Night, month: YearMonth, wanted: Size) -> Aim {
-  idle = bill.idle_peaks(night)
-  step = max(wanted, final_step(night, idle, month, 0))
-  if step + 1 == night.tariff.steps.size { return Aim { month, step, ceiling: none } }
+  // It's the step that's wanted, unless even days with no use would end the month above that.
+  claim result.step == max(wanted, final_step(night, bill.idle_peaks(night), month, 0))
+  claim (result.ceiling is none) == (result.step == night.tariff.steps.size - 1)
 
-  room = highest_total_where(total => final_step(night, idle, month, total) <= step)
-  Aim { month, step, ceiling: max(room - night.home.margin, 0) }
+  step = max(wanted, final_step(night, bill.idle_peaks(night), month, 0))
+  if step + 1 == night.tariff.steps.size { return Aim { month, step, ceiling: none } }
+  Aim { month, step, ceiling: max(room(night, month, step) - night.home.margin, 0) }
+}
+
+fn room(night: Night, month: YearMonth, step: Size) -> Total {
+  // It's safe, and 0.1 kW more wouldn't be.
+  claim result == 0 or final_step(night, bill.idle_peaks(night), month, result) <= step
+  claim result == 999.9 or final_step(night, bill.idle_peaks(night), month, result + 0.1) > step
+
+  idle = bill.idle_peaks(night)
+  highest_total_where(total => final_step(night, idle, month, total) <= step)
+}
+
+// If no remaining day's peak passes the ceiling, the month ends in its aim or lower. `to_come` has
+// whatever peaks those days turn out to have.
+pub proof fn the_ceiling_keeps_the_aim(night: Night, aim: Aim, to_come: [Reading]) {
+  require aims(night) is some(both) and (aim == both.evening or aim == both.morning)
+  require to_come.size == remaining_days(night, aim.month).size
+  require every at, day in remaining_days(night, aim.month) {
+    to_come[at].day == day
+      and (if aim.ceiling is some(ceiling) { to_come[at].peak.units <= ceiling.units * 10 })
+  }
+
+  claim step_with(night, bill.idle_peaks(night), aim.month, to_come) <= aim.step
+
+  ceiling = aim.ceiling else return
+  idle = bill.idle_peaks(night)
+  total = room(night, aim.month, aim.step)
+  prove night.touches(aim.month) and ceiling <= total
+  prove final_step(night, idle, aim.month, total) <= aim.step
+  prove peaks.is_no_higher(to_come, reaching(night, aim.month, total))
+  higher_days_never_step_down(night, idle, aim.month, to_come, reaching(night, aim.month, total))
+}
+
+proof fn higher_days_never_step_down(
+  night: Night,
+  tonight: DailyPeaks,
+  month: YearMonth,
+  low: [Reading],
+  high: [Reading],
+) {
+  require night.touches(month) and peaks.is_no_higher(low, high) and low.size <= 31
+
+  claim step_with(night, tonight, month, low) <= step_with(night, tonight, month, high)
+
+  so_far = bill.readings_with(night, tonight)
+  prove (so_far + low)[so_far.size - 2].is_in(month) or (so_far + low)[so_far.size - 1].is_in(month)
+  bill.higher_readings_never_step_down(night.tariff, so_far + low, so_far + high, month)
 }
 
 // Whether either month's aim would be lost if the night had these peaks.
@@ -57,21 +108,34 @@ pub fn Aims.are_lost_by(self, night: Night, tonight: DailyPeaks) -> Bool {
 // Returns the step that a month ends in if the night has these peaks, and every remaining day
 // reaches `total`. A day with a higher peak keeps it.
 fn final_step(night: Night, tonight: DailyPeaks, month: YearMonth, total: Total) -> Size {
-  peak: Peak = MeteredKw.units(total.units * 10)
-  to_come = remaining_days(night, month).map(day => Reading { day, peak })
+  step_with(night, tonight, month, reaching(night, month, total))
+}
+
+fn step_with(night: Night, tonight: DailyPeaks, month: YearMonth, to_come: [Reading]) -> Size {
   bill.monthly_fee(night.tariff, bill.readings_with(night, tonight) + to_come, month).step
 }
 
+fn reaching(night: Night, month: YearMonth, total: Total) -> List<Reading> {
+  peak: Peak = MeteredKw.units(total.units * 10)
+  remaining_days(night, month).map(day => Reading { day, peak })
+}
+
 fn remaining_days(night: Night, month: YearMonth) -> List<Date> {
+  claim every day: Date {
+    result.has(day) == (day.year_month() == month and day >= night.evening)
+  }
+
   calendar.days_of(month).filter(day => day >= night.evening)
 }
 
-// A total of 0 has to fit.
-fn highest_total_where(fits: fn(Total) -> Bool) -> Total {
+fn highest_total_where(is_safe: fn(Total) -> Bool) -> Total {
+  claim result == 0 or is_safe(result)
+  claim result == 999.9 or not is_safe(result + 0.1)
+
   var fitting = 0, too_high = 10_000
   while too_high - fitting > 1 {
     middle = (fitting + too_high) / 2
-    if fits(Kw.units(middle)) { fitting = middle } else { too_high = middle }
+    if is_safe(Kw.units(middle)) { fitting = middle } else { too_high = middle }
   }
 
   Kw.units(fitting)

@@ -183,6 +183,20 @@ proof fn higher_readings_never_cost_less(
   peaks.higher_readings_count_for_more(low, high, month)
 }
 
+pub proof fn higher_readings_never_step_down(
+  rates: Tariff,
+  low: [Reading],
+  high: [Reading],
+  month: YearMonth,
+) {
+  require peaks.is_no_higher(low, high)
+  require low.any(reading => reading.is_in(month))
+
+  claim monthly_fee(rates, low, month).step <= monthly_fee(rates, high, month).step
+
+  peaks.higher_readings_count_for_more(low, high, month)
+}
+
 // This rounds down, so that it never shows a line that the average hasn't reached.
 pub fn MonthlyFee.average(self) -> MeteredKw {
   @counted.sum(reading => reading.peak).div(@counted.size, :down)

@@ -22,6 +22,13 @@ pub fn about(night: Night) -> List<Finding> {
     )
   }
 
+  // Nor does an appliance ever run above its month's ceiling without one.
+  claim if passes_a_ceiling(night) {
+    result.any(
+      finding => finding.level is :caution and finding.text.starts_with("Over the ceiling")
+    )
+  }
+
   all: [Finding?; 9] = [
     fuse(night),
     charge(night),
@@ -33,7 +40,12 @@ pub fn about(night: Night) -> List<Finding> {
     away(night),
     prices(night),
   ]
-  (all.filter_map(finding => finding) + lost_aims(night)).sorted_by(finding => -Int(finding.level))
+  found = (all.filter_map(finding => finding) + lost_aims(night)).sorted_by(
+    finding => -Int(finding.level)
+  )
+  prove if over_ceiling(night) is some(finding) { found.has(finding) }
+  prove if pauses(night) is some(finding) { found.has(finding) }
+  found
 }
 
 spec fn is_interrupted(night: Night, appliance: Appliance) -> Bool {
@@ -47,6 +59,15 @@ spec fn is_interrupted(night: Night, appliance: Appliance) -> Bool {
     not runs_in(night.hours[pause], appliance)
       and (any earlier in 0..pause { runs_in(night.hours[earlier], appliance) })
       and (any later in pause..night.hours.size { runs_in(night.hours[later], appliance) })
+  }
+}
+
+spec fn passes_a_ceiling(night: Night) -> Bool {
+  aims = aim.aims(night) else return false
+  any hour in night.hours {
+    (hour.usage.car > 0 or hour.usage.heater or hour.usage.dishwasher)
+      and (if hour.clock >= 12 { aims.evening } else { aims.morning }).ceiling is some(ceiling)
+      and night.load(hour) > ceiling
   }
 }
 
@@ -119,6 +140,11 @@ fn other_use(night: Night) -> Finding? {
 }
 
 fn over_ceiling(night: Night) -> Finding? {
+  claim (result is not none) == passes_a_ceiling(night)
+  claim if result is some(finding) {
+    finding.level is :caution and finding.text.starts_with("Over the ceiling")
+  }
+
   aims = try aim.aims(night)
   hours = try hours_where(night, hour => {
     night.load(hour) > hour.usage.other and aims.on_day_of(hour).excess(night.load(hour)) > 0

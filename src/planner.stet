@@ -123,7 +123,21 @@ pub fn propose(night: Night, now: Moment, aims: Aims?) -> List<Usage> {
     else Search { ..search, aims: none }.best(cheapest)
     else panic("there's no aim to lose")
   if not keeps_the_rules(night, window, plan) { panic("the search broke a rule") }
+  if night.with_schedule(plan).shortfall() != night.with_schedule(cheapest).shortfall() {
+    panic("the search gave up some of the charge")
+  }
+
   plan
+}
+
+// An aim never takes a plan away, or leaves the car shorter.
+pub proof fn an_aim_costs_no_charge(night: Night, now: Moment, aims: Aims) {
+  claim if propose(night, now, none) returns _ { not (propose(night, now, aims) fails _) }
+  claim if propose(night, now, none) returns plain {
+    if propose(night, now, aims) returns plan {
+      night.with_schedule(plan).shortfall() == night.with_schedule(plain).shortfall()
+    }
+  }
 }
 
 // Whether an hour has ended, in a night that isn't over.
@@ -180,7 +194,10 @@ fn Search.best(self, cheapest: [Usage]) -> List<Usage>? {
     if @score(plan, reached) <= bound { return plan }
 
     if reached.evening <= high.evening and reached.morning <= high.morning {
-      for (bottom, top) in halves(low, high) { ranges.push(@range(bottom, top, copy plan)) }
+      // With no fee in the score, the cheapest plan ties across a wide range, and cutting below its
+      // own peaks takes far fewer steps. It could change which of two tied plans no aim gives.
+      corner = if @aims is none { high } else { reached }
+      for (bottom, top) in halves(low, high, corner) { ranges.push(@range(bottom, top, copy plan)) }
     } else if schedule.best_under(@night, @window, high) is some(fitting) {
       ranges.push(@range(low, high, fitting))
     }
@@ -238,16 +255,16 @@ fn Search.score(self, plan: [Usage], own: DailyPeaks) -> Score {
   score
 }
 
-// Cuts a range in two along its longer side.
-fn halves(low: DailyPeaks, high: DailyPeaks) -> [(DailyPeaks, DailyPeaks); 2] {
-  if high.evening - low.evening >= high.morning - low.morning {
-    middle = (low.evening + high.evening).div(2, :down)
+// Cuts a range in two, halfway from `low` to `corner` along the longer side.
+fn halves(low: DailyPeaks, high: DailyPeaks, corner: DailyPeaks) -> [(DailyPeaks, DailyPeaks); 2] {
+  if corner.evening - low.evening >= corner.morning - low.morning {
+    middle = (low.evening + corner.evening).div(2, :down)
     [
       (low, DailyPeaks { ..high, evening: middle }),
       (DailyPeaks { ..low, evening: middle + 0.1 }, high),
     ]
   } else {
-    middle = (low.morning + high.morning).div(2, :down)
+    middle = (low.morning + corner.morning).div(2, :down)
     [
       (low, DailyPeaks { ..high, morning: middle }),
       (DailyPeaks { ..low, morning: middle + 0.1 }, high),

@@ -2,6 +2,7 @@
 """Plans the hardest kind of night with the built program, from a file with ten years of entries.
 
 The night has 25 hours, the car needs the most that can be entered, and everything can be moved.
+It's planned with no aim, and then with the last step but one, whose comparison plans the top step.
 """
 import datetime
 import fcntl
@@ -62,6 +63,7 @@ try:
     press(b"", b"250.0 kWh short")
     press(b"\x1b[B" + REDRAW, b"rest of the home")
     press(b"p" + REDRAW, b"The car has its 250.0 kWh")
+    press(b"\r\t\t\t" + b"\x1b[B" * 5 + b" p" + REDRAW, b"higher")
     press(b"\rq", b"to the bill")
     assert program.wait(60) == 0
 finally:
