@@ -49,6 +49,12 @@ fn month_aim(night: Night, month: YearMonth, wanted: Size) -> Aim {
   claim result.step == max(wanted, final_step(night, bill.idle_peaks(night), month, 0))
   claim (result.ceiling is none) == (result.step == night.tariff.steps.size - 1)
 
+  // The ceiling leaves the margin free below the room.
+  claim result.month == month
+  claim if result.ceiling is some(ceiling) {
+    ceiling == max(room(night, month, result.step) - night.home.margin, 0)
+  }
+
   step = max(wanted, final_step(night, bill.idle_peaks(night), month, 0))
   if step + 1 == night.tariff.steps.size { return Aim { month, step, ceiling: none } }
   Aim { month, step, ceiling: max(room(night, month, step) - night.home.margin, 0) }
@@ -65,8 +71,8 @@ fn room(night: Night, month: YearMonth, step: Size) -> Total {
 
 // If no remaining day's peak passes the ceiling, the month ends in its aim or lower. `to_come` has
 // whatever peaks those days turn out to have.
-pub proof fn the_ceiling_keeps_the_aim(night: Night, aim: Aim, to_come: [Reading]) {
-  require aims(night) is some(both) and (aim == both.evening or aim == both.morning)
+pub proof fn the_ceiling_keeps_the_aim(night: Night, wanted: Size, aim: Aim, to_come: [Reading]) {
+  require night.touches(aim.month) and aim == month_aim(night, aim.month, wanted)
   require to_come.size == remaining_days(night, aim.month).size
   require every at, day in remaining_days(night, aim.month) {
     to_come[at].day == day
@@ -78,7 +84,7 @@ pub proof fn the_ceiling_keeps_the_aim(night: Night, aim: Aim, to_come: [Reading
   ceiling = aim.ceiling else return
   idle = bill.idle_peaks(night)
   total = room(night, aim.month, aim.step)
-  prove night.touches(aim.month) and ceiling <= total
+  prove ceiling <= total
   prove final_step(night, idle, aim.month, total) <= aim.step
   prove peaks.is_no_higher(to_come, reaching(night, aim.month, total))
   higher_days_never_step_down(night, idle, aim.month, to_come, reaching(night, aim.month, total))
