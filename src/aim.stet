@@ -102,7 +102,6 @@ proof fn higher_days_never_step_down(
   claim step_with(night, tonight, month, low) <= step_with(night, tonight, month, high)
 
   so_far = bill.readings_with(night, tonight)
-  prove (so_far + low)[so_far.size - 2].is_in(month) or (so_far + low)[so_far.size - 1].is_in(month)
   bill.higher_readings_never_step_down(night.tariff, so_far + low, so_far + high, month)
 }
 
