@@ -27,10 +27,10 @@ None.
 - With no aim, a plan first charges the car as fully as it can, even if that costs a step. Then it takes the lowest sum of energy and fee, then the fewest moved hours of the water heater and the dishwasher, and then the lowest peaks, the higher one first.
 - With no aim, a plan leaves no margin below the next step, whatever Margin says, and doesn't guess at the rest of the month.
 - There's one aim at most, for all months. It stays with the step that starts at the same kW, and removing that step clears it, which the screen says. The aim and the margin are saved, and a file that has neither has no aim and a margin of 0.
-- Each of the shown night's months has its own ceiling, from the days' peaks as they count now, with this night's three appliances off. Its remaining days are those from this night's evening on. The room is the highest total, in steps of 0.1 kW, that they could all reach with the month in its aim or lower, where a day with a higher peak keeps it. The ceiling is the room less the margin, but at least 0. The top step has none.
-- An aim is lost if the month misses it even with a total of 0 on its remaining days. The lowest step that's still possible is then that month's aim, the screen and the sheet say so, and the setting stays.
+- Each of the shown night's months has its own ceiling, from the days' peaks as they count now, with this night's three appliances off. Its remaining days are those from this night's evening on. The room is the highest total, in steps of 0.1 kW, that they could all reach with the month in its aim or lower, where a day with a higher peak keeps it. The ceiling is the room less the margin, but at least 0. The room is at most 999.9 kW, since no day can have a higher peak. The top step has no ceiling, so its month has no line on the sheet, and the Ceiling row is left out unless the night's other month has one.
+- An aim is lost if the month misses it even with a total of 0 on its remaining days. The lowest step that's still possible is then that month's aim, the screen and the sheet say so, and the setting stays. Those days count as peaks of 0, so in a month with fewer than three peaks, the bill may show a higher step while the aim isn't lost.
 - With an aim, a plan first charges the car as fully as with none. Then it loses neither month's aim, and if every such plan would, it's the plan that no aim gives. Then its worst hour passes the ceiling by as little as possible, counting only the hours that it plans and in which it puts the car or an appliance that it may move. Then its energy is cheapest, whatever the fee, and ties go as with no aim.
-- A proposed plan's energy cost is compared with that of the plan for an aim one step above the morning's month's. The saving is multiplied by that month's mornings from this one on, rounded once, and shown with the difference between the two steps' fees. It's left out if there's no higher step or no saving.
+- A proposed plan's energy cost is compared with that of the plan for an aim one step above the morning's month's. The saving is multiplied by that month's mornings from this one on, rounded once, and shown with the difference between the two steps' fees. It's left out if there's no higher step or no saving, which includes one that rounds to 0.00 kr.
 - A plan may move the hours of an appliance that isn't continuous, among the hours when the car is plugged in. A continuous water heater or dishwasher stays where it was put, even with a pause, and a continuous car charges in one unbroken run. The screen and the sheet warn of any pause.
 - A plan sets the charger in steps of 0.1 kW, and may pass the car's need by less than an hour at the charger's lowest power.
 - While the car is plugged in, a plan keeps the hours that have begun, and counts their charge. A continuous car that's charging goes on or stops for good, but one that has already stopped may get one new run, with the warning of a pause. A night that's over is planned whole.

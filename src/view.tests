@@ -515,6 +515,15 @@ test "nothing is said of a higher step if there's none, or it saves nothing" {
   expect screen.contains("Proposed plan") and not screen.contains("One step higher")
 }
 
+test "Help explains the aim, and can be scrolled to its end" {
+  var sitting = Sitting()
+  expect sitting.press("").contains("The step to stay in, every month.")
+  screen = sitting.press(down.repeat(20))
+  for term in ["Aim", "Ceiling", "Margin", "Aimed plan", "Right aim?"] {
+    expect screen.contains("\n {term} ")
+  }
+}
+
 test "with no aim, or the top step, the grid and the sheet are as they were, whatever the margin" {
   var sitting = aiming(6, margin: "0.5")
   expect sitting.press(each("", "\t\t\t{down.repeat(6)} \t\t")) == screen_after("")
