@@ -132,3 +132,11 @@ test "a plan that would lose the aim by its begun hours is the one that no aim g
   night.tariff.aim = 2
   expect planned(night, now).schedule() == without_aim and without_aim[at(3)].car == 7.4
 }
+
+test "a night isn't over before the departure, even if the clocks skip the car's only hour" {
+  var night = quiet_night("2027-03-27")
+  night.home.car.stay = home.Stay { arrival: 2, departure: 3 }
+  night.hours[at(13)].usage.other = 15
+  expect planned(night, moment("2027-03-27T23:30:00+01:00")) == night
+  expect planned(night, moment("2027-03-28T03:00:00+02:00")) fails :over_fuse(_)
+}

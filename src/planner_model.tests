@@ -29,7 +29,8 @@ fn World.new(take family: Family, now: Moment) -> World {
   stay = List
     .filled_by(hours.size, at => at)
     .filter(at => model.is_plugged_in(family.household.home, hours[at]))
-  is_over = stay.all(at => hours[at].start + 1h <= now)
+  departure = family.household.home.car.stay.departure
+  is_over = hours.any(hour => departure <= hour.clock < 12 and hour.start <= now)
   open = stay.filter(at => is_over or hours[at].start >= now)
   past =
     List.filled_by(hours.size, at => at).filter(at => not is_over and hours[at].start + 1h <= now)
@@ -267,7 +268,7 @@ test "with an aim, no schedule is better than the plan either" (seed: Int) {
     World { family, now, .. } = tiny_world(edit rng)
     var aiming = copy family
     aiming.household.tariff.aim = MeteredKw.units(rng.below(5) * 15)
-    aiming.household.home.margin = Kw.units(one_of(edit rng, [0, 0, 1, 2]))
+    aiming.household.home.margin = Kw.units(one_of(edit rng, [0, 0, 1, 2, 4]))
 
     // These steps are far enough apart for a plan to pass a ceiling and still keep the aim.
     if rng.chance(0.7) {
@@ -278,6 +279,17 @@ test "with an aim, no schedule is better than the plan either" (seed: Int) {
           fee: Kroner.units(step * 5),
         }),
         aim: MeteredKw.units(rng.below(2) * width),
+      }
+    }
+
+    // An hour that a plan can't lower may pass the ceiling, or lose the aim by itself.
+    if rng.chance(0.5) {
+      aiming.household.home.fuse = 1.2
+      hours = model.hours(family.evening)
+      aiming.household.usage[hours[rng.below(hours.size)].start] = Usage {
+        other: Kw.units(rng.between(2, 8)),
+        heater: rng.chance(0.5),
+        dishwasher: true,
       }
     }
 

@@ -517,7 +517,7 @@ test "nothing is said of a higher step if there's none, or it saves nothing" {
 
 test "Help explains the aim, and can be scrolled to its end" {
   var sitting = Sitting()
-  expect sitting.press("").contains("The step to stay in, every month.")
+  expect sitting.press(shift_tab).contains("The step to stay in, every month.")
   screen = sitting.press(down.repeat(20))
   for term in ["Aim", "Ceiling", "Margin", "Aimed plan", "Right aim?"] {
     expect screen.contains("\n {term} ")
