@@ -43,7 +43,7 @@ With no aim, a plan only thinks of tonight, and may use room that a later night 
 - There's a warning whenever a continuous appliance has a pause in the grid, even one that was entered by hand. That it names the right appliance is only tested.
 - Each appliance's list of timers runs just what the grid has, and leaves nothing on. Writing them out, with their times, is only tested.
 - The hours that a plan may use run from the first that hasn't begun with the car plugged in, until the car leaves, and a night that's over is planned whole. A plan is only refused for a missing price if one of them has none, and for an overloaded hour if no plan could keep the fuse. That's never an hour that has ended, unless the night is over.
-- If no remaining day's peak passes the ceiling, and the earlier days' peaks stay as they count now, the month ends in its aim or lower. The ceiling is the room less the margin, but at least 0, and 0.1 kW more room wouldn't be safe, up to the 999.9 kW that a day can have. A month only gets a higher aim if days with no use would miss yours. Drawing the ceiling, and saying that an aim is lost, are only tested.
+- If no remaining day's peak passes the ceiling, and the earlier days' peaks stay as they count now, the month ends in its aim or lower. The ceiling is the room less the margin, but at least 0, and 0.1 kW more room wouldn't be safe, up to the 999.9 kW that a day can have. A month only gets a higher aim if days with no use would miss yours. Looking up your aim for each of the night's months, drawing the ceiling, and saying that an aim is lost are only tested.
 - There's a warning whenever an appliance runs in an hour above its month's ceiling. Naming those hours, and that it fits on the screen, are only tested.
 - A night that gets a plan with no aim is never refused one with an aim.
 - The program only reaches its file through the code that loads and saves it.
@@ -65,4 +65,4 @@ The drawn nights are from any year, have other nights before and after them, and
 - The other warnings, the keys and the other pages, by examples and random keys.
 - Saving, including crashes, a power cut, a full or failing disk and several copies at once.
 
-An ordinary night is planned in about 30 ms. The hardest that we found took 22 s, during which the screen waits: 250 kWh over 24 hours, with 12 movable hours for each other appliance. With an aim, p works out up to four plans, and such a night has taken up to 47 s.
+An ordinary night is planned in about 30 ms. The hardest that we found took 22 s, during which the screen waits: 250 kWh over 24 hours, with 12 movable hours for each other appliance. With an aim, p works out up to four plans, and such a night has taken about 40 s.
