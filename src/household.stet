@@ -139,14 +139,22 @@ pub proof fn no_other_night_is_overlooked(household: Household, evening: Evening
 
 // Returns what runs in a night's hours until that night is changed.
 fn Household.inherited(self, hours: [ClockHour]) -> List<Usage> {
-  evening = @last_night_before(hours[0].start) else return List.filled(hours.size, first_guess)
+  evening =
+    @last_night_before(hours[0].start, _ => true) else return List.filled(hours.size, first_guess)
   earlier = calendar.hours_of(evening)
   habits.carried_over(earlier, earlier.map(hour => @usage.get(hour.start) else first_guess), hours)
 }
 
-fn Household.last_night_before(self, limit: Moment) -> Evening? {
-  latest = try @usage.filter_map((start, _) => if start < limit { start } else { none }).max()
-  calendar.night_of(latest)
+// Returns the latest earlier night that has any charging.
+pub fn Household.last_charged_before(self, night: Night) -> Night? {
+  @night(try @last_night_before(night.hours[0].start, usage => usage.car > 0))
+}
+
+// Returns the night of the latest stored hour that's before `limit` and passes the test.
+fn Household.last_night_before(self, limit: Moment, test: fn(Usage) -> Bool) -> Evening? {
+  starts =
+    @usage.filter_map((start, usage) => if start < limit and test(usage) { start } else { none })
+  calendar.night_of(try starts.max())
 }
 
 // Every hour is stored, so that a later change to an earlier night can't alter this one. From then

@@ -87,6 +87,23 @@ test "a new night gives each appliance the latest night's running time, with no 
   }
 }
 
+test "the last charging is in the latest earlier night that has any, whenever that was entered" {
+  charging = Usage { car: 3 }
+  var household = with_hour(Household.new(), "2027-03-10", 12, charging)
+  household = with_hour(household, "2027-03-09", 11, charging)
+  household = with_hour(household, "2026-03-20", 2, charging)
+  household = with_hour(household, "2027-03-12", 2, Usage { heater: true })
+  (tonight, found) = each(
+    ("2027-03-14", some("2027-03-10")),
+    ("2027-03-11", some("2027-03-10")),
+    ("2027-03-10", some("2027-03-09")),
+    ("2027-03-09", some("2026-03-20")),
+    ("2026-03-20", none),
+  )
+  expect household.last_charged_before(household.night(evening(tonight)))?.evening
+    == found.map(date => evening(date))
+}
+
 test "a night has the peaks of the months that it touches" {
   var household = Household.new()
   for date in ["2026-01-05", "2027-01-05", "2027-02-01"] { household.peaks[evening(date)] = 4 }
