@@ -1,6 +1,7 @@
 // What a new night takes over from an earlier one.
+import time
 import ./calendar { ClockHour }
-import ./home { Usage, comes_before }
+import ./home { Usage }
 
 // The position in a night of 02:00, where an hour is skipped or repeated when the clocks change.
 const clock_change = 14
@@ -12,11 +13,18 @@ pub fn carried_over(earlier: [ClockHour], usage: [Usage], hours: [ClockHour]) ->
 
   heater = fitted(usage.map(hour => hour.heater), hours.size)
   dishwasher = fitted(usage.map(hour => hour.dishwasher), hours.size)
+  clocks = earlier.map(hour => hour.clock)
   List.filled_by(hours.size, at => {
-    same_time = earlier.find_last_where(hour => not comes_before(hours[at].clock, hour.clock))
-      else panic("every night begins at noon")
-    Usage { other: usage[same_time].other, heater: heater[at], dishwasher: dishwasher[at] }
+    other = usage[same_time(clocks, hours[at].clock)].other
+    Usage { other, heater: heater[at], dishwasher: dishwasher[at] }
   })
+}
+
+// Returns the position of a time among a night's `clocks`. If the night has 02:00 twice, that's the
+// second, and if it has none, it's 01:00.
+pub fn same_time(clocks: [time.Hour], wanted: time.Hour) -> Size {
+  if clocks.find_last_where(clock => clock == wanted) is some(at) { return at }
+  clocks.find_last_where(clock => clock == wanted - 1) else panic("the clocks only skip one hour")
 }
 
 // Fits an appliance's hours to a longer or a shorter night. Only an idle hour is added or removed,

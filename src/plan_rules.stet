@@ -98,7 +98,7 @@ fn keeps_running_time(night: Night, plan: [Usage]) -> Bool {
 }
 
 // Once the car has stopped it doesn't start again, even if it started before the window.
-fn charges_in_one_run(night: Night, window: Window, plan: [Usage]) -> Bool {
+pub fn charges_in_one_run(night: Night, window: Window, plan: [Usage]) -> Bool {
   first = if is_under_way(night, window) { window.start - 1 } else { window.start }
   every later in first..min(window.end, plan.size) {
     every earlier in first..later {

@@ -1,0 +1,58 @@
+// Proposes a plan that repeats an earlier night's charging. That's never adjusted to fit, so a
+// repeat that would break one of a plan's rules is refused.
+import ./habits
+import ./home { Usage }
+import ./night { Hour, Night }
+import ./plan_rules { Window, keeps_the_rules, open_hours }
+
+pub type Refusal =
+  | beyond_charger(Hour)  // The charger's settings have changed since the earlier night.
+  | over_fuse(Hour)
+  | pause
+
+pub fn Refusal.reason(self) -> Text {
+  match self {
+    :beyond_charger(hour) =>
+      "the charger can't give the {hour.usage.car} kW that a repeat has at {hour.name()}"
+    :over_fuse(hour) => "with a repeat, the fuse would be overloaded at {hour.name()}"
+    :pause => "the car is marked as continuous, and a repeat would pause it"
+  }
+}
+
+// Returns what should run in each hour of the night.
+pub fn propose(night: Night, earlier: Night, now: Moment) -> List<Usage> {
+  window = open_hours(night, now)
+  plan = copied(night, window, earlier)
+  if broken_rule(night, window, plan) is some(refusal) { fail refusal }
+  if not keeps_the_rules(night, window, plan) { panic("a rule has no refusal") }
+  plan
+}
+
+fn copied(night: Night, window: Window, earlier: Night) -> List<Usage> {
+  clocks = earlier.hours.map(hour => hour.clock)
+  List.filled_by(night.hours.size, at => {
+    hour = night.hours[at]
+    if window.start <= at < window.end {
+      Usage { ..hour.usage, car: earlier.hours[habits.same_time(clocks, hour.clock)].usage.car }
+    } else {
+      plan_rules.outside_window(night, hour)
+    }
+  })
+}
+
+fn broken_rule(night: Night, window: Window, plan: [Usage]) -> Refusal? {
+  car = night.home.car
+  hours = night.with_schedule(plan).hours
+  filled = hours[window.start..window.end]
+  if filled.first_where(hour => not car.charger.can_give(hour.usage.car)) is some(hour) {
+    return :beyond_charger(hour)
+  }
+
+  if hours.first_where(hour => night.is_over_fuse(hour) and not window.has_ended(hour))
+      is some(hour) {
+    return :over_fuse(hour)
+  }
+
+  if car.is_continuous and not plan_rules.charges_in_one_run(night, window, plan) { return :pause }
+  none
+}
