@@ -1,14 +1,18 @@
 // Proposes a plan that repeats an earlier night's charging. That's never adjusted to fit, so a
 // repeat that would break one of a plan's rules is refused.
+import ./bill { DailyPeaks }
 import ./habits
 import ./home { Usage }
 import ./night { Hour, Night }
 import ./plan_rules { Window, keeps_the_rules, open_hours }
+import ./schedule
+import ./units { Kw }
 
 pub type Refusal =
   | beyond_charger(Hour)  // The charger's settings have changed since the earlier night.
   | over_fuse(Hour)
   | pause
+  | falls_short(Kw)  // Another plan would charge the car more.
 
 pub fn Refusal.reason(self) -> Text {
   match self {
@@ -16,6 +20,7 @@ pub fn Refusal.reason(self) -> Text {
       "the charger can't give the {hour.usage.car} kW that a repeat has at {hour.name()}"
     :over_fuse(hour) => "with a repeat, the fuse would be overloaded at {hour.name()}"
     :pause => "the car is marked as continuous, and a repeat would pause it"
+    :falls_short(missing) => "a repeat would leave the car {missing} kWh short, and p can do better"
   }
 }
 
@@ -25,6 +30,9 @@ pub fn propose(night: Night, earlier: Night, now: Moment) -> List<Usage> {
   plan = copied(night, window, earlier)
   if broken_rule(night, window, plan) is some(refusal) { fail refusal }
   if not keeps_the_rules(night, window, plan) { panic("a rule has no refusal") }
+
+  missing = night.with_schedule(plan).shortfall()
+  if missing > 0 and missing > least_shortfall(night, window) { fail Refusal.falls_short(missing) }
   plan
 }
 
@@ -55,4 +63,14 @@ fn broken_rule(night: Night, window: Window, plan: [Usage]) -> Refusal? {
 
   if car.is_continuous and not plan_rules.charges_in_one_run(night, window, plan) { return :pause }
   none
+}
+
+// Returns what the fullest charge would leave missing. That doesn't depend on the prices, which may
+// not be in yet.
+fn least_shortfall(night: Night, window: Window) -> Kw {
+  free = Night { ..night, hours: night.hours.map(hour => Hour { ..hour, price: 0 }) }
+  fuse = night.home.fuse
+  fullest = schedule.best_under(free, window, DailyPeaks { evening: fuse, morning: fuse })
+    else panic("the repeat fits under the fuse, so some schedule does")
+  night.with_schedule(fullest).shortfall()
 }

@@ -81,3 +81,33 @@ test "a repeat never pauses a continuous car, even one that's already charging" 
   expect refusal(night, last_night()) is none
   expect propose(night, last_night(), moment("2027-01-08T21:30:00+01:00")) fails Refusal.pause
 }
+
+test "a repeat isn't trimmed, and is refused if it's shorter than a plan could be" {
+  var night = quiet_night()
+  for edit hour in night.hours { hour.price = none }
+  night.home.car.need = each(0, 20)
+  expect propose(night, last_night(), Moment.epoch()) == last_night().schedule()
+
+  night.home.car.need = 20.1
+  expect refusal(night, last_night())
+    == "a repeat would leave the car 0.1 kWh short, and p can do better"
+}
+
+test "a repeat may fall short if every plan would" {
+  earlier = charging("2027-01-07", from: 4, [7.4, 7.4, 7.4])
+  late = moment("2027-01-09T04:30:00+01:00")
+  night = quiet_night()
+  expect night.with_schedule(propose(night, earlier, late)).shortfall() == 5.2
+}
+
+test "a repeat is refused if moving the water heater would let the car charge more" {
+  earlier = charging("2027-01-07", from: 5, [7.4, 5.4])
+  late = moment("2027-01-09T04:30:00+01:00")
+  var night = quiet_night()
+  night.home.fuse = 10.4
+  night.hours[at(6)].usage = Usage { other: 3, heater: true }
+  expect propose(night, earlier, late) fails Refusal.falls_short(7.2)
+
+  night.home.heater.is_continuous = true
+  expect refusal(night, earlier, late) is none
+}
