@@ -9,6 +9,7 @@ import ./household { Household }
 import ./night { Hour, Night }
 import ./plan_rules { Window, keeps_the_rules, open_hours }
 import ./planner
+import ./repeat
 import ./units
 
 pub table Page | title: Str {
@@ -32,8 +33,14 @@ pub const rows: [Row; 5] = [
 // The selected cell of the grid, by its positions in `rows` and in the night's hours.
 pub data Cursor { row: Size = 0, hour: Size = 0 }
 
-// A plan that's on the screen, but hasn't been accepted.
-pub data Proposal { plan: List<Usage>, window: Window, tradeoff: Tradeoff? }
+// A plan that's on the screen, but hasn't been accepted. `repeats` is the night whose charging it
+// copies, if the planner didn't make it.
+pub data Proposal {
+  plan: List<Usage>,
+  window: Window,
+  tradeoff: Tradeoff? = none,
+  repeats: Evening? = none,
+}
 
 pub type App {
   pub readonly household: Household,
@@ -207,6 +214,23 @@ pub fn App.propose(edit self, now: Moment) {
   @proposal = Proposal { plan, window: open_hours(night, now), tradeoff }
 }
 
+pub fn App.propose_repeat(edit self, now: Moment) {
+  night = @night()
+  @page = :grid
+  @proposal = none
+  earlier = @household.last_charged_before(night) else {
+    @message = "No plan: no earlier night has any charging."
+    return
+  }
+
+  plan = repeat.propose(night, earlier, now) catch refusal {
+    @message = "No plan: {refusal.reason()}."
+    return
+  }
+
+  @proposal = Proposal { plan, window: open_hours(night, now), repeats: earlier.evening }
+}
+
 // A plan that was left on the screen may count on an hour that has since begun, or be for a night
 // that's now over.
 pub fn App.accept(edit self, now: Moment) {
@@ -218,7 +242,7 @@ pub fn App.accept(edit self, now: Moment) {
     @message = "The plan is in the grid. Press q to print its timer settings."
   } else {
     @message = "Another hour has begun, so here's a new plan."
-    @propose(now)
+    if proposal.repeats is none { @propose(now) } else { @propose_repeat(now) }
   }
 }
 

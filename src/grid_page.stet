@@ -52,6 +52,10 @@ fn proposal_hint(entered: Night, proposal: Proposal) -> Text {
     return "No whole hour is left before the car leaves."
   }
 
+  if proposal.repeats is some(evening) {
+    return "Repeats the charging from {calendar.day_name(evening)}."
+  }
+
   saving =
     in_kroner(bill.night_cost(entered) - bill.night_cost(entered.with_schedule(proposal.plan)))
   comparison = if saving >= 0 { "{saving} kr less" } else { "{-saving} kr more" }

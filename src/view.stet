@@ -24,10 +24,10 @@ pub fn show(edit app: App, now: Moment) {
     :help => help_page.show()
   })
 
-  if app.message.is_empty() {
+  // A message takes the hint's place, but a repeat always names its night.
+  if not app.message.is_empty() { ui.text(app.message, style: palette.for_level(:caution)) }
+  if app.message.is_empty() or app.proposal?.repeats is not none {
     ui.label(hint(app), style: palette.accent)
-  } else {
-    ui.text(app.message, style: palette.for_level(:caution))
   }
 
   if app.draft is not none { return show_draft(edit app) }
@@ -68,6 +68,7 @@ fn handle_keys(edit app: App, now: Moment) {
   if ui.is_pressed(:tab, help: "next page") { app.turn_page(1) }
   if ui.is_pressed(:tab, mods: :shift) { app.turn_page(-1) }
   if ui.is_pressed(:char('p'), help: "plan") { app.propose(now) }
+  if ui.is_pressed(:char('r'), help: "as before") { app.propose_repeat(now) }
   if ui.is_pressed(:char('q'), help: "print and quit") { ui.quit() }
 }
 
