@@ -1,8 +1,9 @@
-// Compares the planner with the rules in NOTES.md, written out again here. The model counts in
-// tenths of a kW and thousandths of an øre, and calls none of the program's rules.
+// Compares plans and repeats with the rules in NOTES.md, written out again here. The model counts
+// in tenths of a kW and thousandths of an øre, and calls none of the program's rules.
 import random { Rng }
 import time
 import ./aim
+import ./app { App }
 import ./drawn { Family, one_of }
 import ./home { Car, Charger, Home, Stay, Switched, Usage }
 import ./household { Household }
@@ -80,7 +81,15 @@ fn World.breaks_the_fuse(self, at: Int, usage: Usage) -> Bool {
   not @past.has(at) and model.load(@house(), usage) > @house().fuse.units
 }
 
+// Only a repeat may give the car more than it has to.
 fn World.is_allowed(self, plan: [Usage]) -> Bool {
+  car = @house().car
+  added = @open.sum(at => plan[at].car.units)
+  still_needed = max(car.need.units - (model.charged(@house(), @hours, plan) - added), 0)
+  added < still_needed + car.charger.lowest.units and @keeps_the_rules(plan)
+}
+
+fn World.keeps_the_rules(self, plan: [Usage]) -> Bool {
   car = @house().car
   kept = @kept()
   for at, usage in plan {
@@ -97,12 +106,9 @@ fn World.is_allowed(self, plan: [Usage]) -> Bool {
   // A run that's under way as the open hours begin is the one run that a continuous car may have.
   runs = @open.count(at => plan[at].car > 0 and (at == 0 or plan[at - 1].car == 0))
     + (if @open.first() is some(first) and first > 0 and plan[first - 1].car > 0 { 1 } else { 0 })
-  added = @open.sum(at => plan[at].car.units)
-  still_needed = max(car.need.units - (model.charged(@house(), @hours, plan) - added), 0)
   plan.count(usage => usage.heater) == @entered.count(usage => usage.heater)
     and plan.count(usage => usage.dishwasher) == @entered.count(usage => usage.dishwasher)
     and (runs <= 1 or not car.is_continuous)
-    and added < still_needed + car.charger.lowest.units
 }
 
 // Plans are compared by these in turn.
@@ -420,4 +426,104 @@ fn expect_the_fullest(world: World) {
 // Among plans that lose an aim, the aim's order doesn't apply.
 fn expect_no_worse(plan: Outcome, other: Outcome) {
   expect plan <= other or (plan.loses_aim and other.loses_aim)
+}
+
+// Returns the latest earlier night with any charging, and the schedule that repeats it.
+fn World.repeat(self) -> (time.Date, List<Usage>)? {
+  household = @family.household
+  charged_nights = household.usage.filter_map((start, usage) => {
+    hour = model.wall_hour(start)
+    evening = if hour.clock >= 12 { hour.day } else { drawn.shifted(hour.day, -1) }
+    if usage.car > 0 and evening < @family.evening { evening } else { none }
+  })
+
+  earlier = try charged_nights.max()
+  var power_at = Map<Int, Kw>()
+  for hour in model.hours(earlier) { power_at[hour.clock] = household.usage[hour.start].car }
+
+  var plan = @kept()
+  for at in @open {
+    plan[at].car = power_at.get(@hours[at].clock) else power_at[1]
+  }
+
+  (earlier, plan)
+}
+
+// Whether the schedule keeps the rules, and no other would leave the car less short.
+fn World.may_be_proposed(self, plan: [Usage]) -> Bool {
+  @keeps_the_rules(plan)
+    and model.charged(@house(), @hours, plan)
+      >= min(@house().car.need.units, @most_charge() else panic("this is a schedule"))
+}
+
+// Gives some other nights a run of charging, which may have pauses or be beyond the charger. They
+// lean toward the nights when the clocks change.
+fn with_other_charging(take family: Family, edit rng: Rng) -> Family {
+  charger = family.household.home.car.charger
+  year = family.evening.year
+  for date in [
+    drawn.shifted(family.evening, one_of(edit rng, [-1, -1, -2, 1])),
+    drawn.shifted(model.last_sunday(year, 3), -1),
+    drawn.shifted(model.last_sunday(year, 10), -1),
+    drawn.shifted(model.last_sunday(year - 1, 10), -1),
+  ] {
+    if date == family.evening or rng.chance(0.5) { continue }
+    (first, last) = (rng.below(14), rng.between(13, 24))
+    slips = F64(one_of(edit rng, [0, 0, 10])) / 100
+    for at, hour in model.hours(date) {
+      power = rng.between(charger.lowest.units, charger.highest.units)
+      car = if rng.chance(slips) { one_of(edit rng, [0, 0, power + 1]) } else { power }
+      family.household.usage[hour.start] = Usage {
+        car: Kw.units(if first <= at <= last { car } else { 0 }),
+      }
+    }
+  }
+
+  family
+}
+
+test "r copies the last charging whenever that keeps the rules, and changes nothing else" (
+  seed: Int,
+) {
+  set_time_limit(120s)
+  var rng = random.new(seed)
+  for round in 0..10 {
+    base = if round == 0 { drawn.aiming_family(seed) } else { tiny_world(edit rng).family }
+    family = with_other_charging(base, edit rng)
+    expect_a_repeat(World(family, some_time(edit rng, family.evening)), wait: 30m * rng.below(4))
+  }
+}
+
+// Presses r, and then Enter after a wait.
+fn expect_a_repeat(world: World, wait: Duration) {
+  var app = App.new(world.family.household, world.family.evening)
+  app.propose_repeat(world.now)
+  expect_shown(app, world)
+  shown = copy (app.proposal else return).plan
+
+  later = World(world.family, world.now + wait)
+  app.accept(later.now)
+  if not app.message.starts_with("The plan is in the grid.") {
+    expect later.open != world.open or later.past != world.past
+    return expect_shown(app, later)
+  }
+
+  expect later.repeat()?.1 == shown and later.may_be_proposed(shown)
+  var expected = copy world.family.household
+  for at, hour in world.hours { expected.usage[hour.start] = shown[at] }
+  expect app.household == expected
+}
+
+fn expect_shown(app: App, world: World) {
+  expect app.household == world.family.household
+  (earlier, plan) = world.repeat() else {
+    expect app.proposal is none and app.message == "No plan: no earlier night has any charging."
+    return
+  }
+
+  if world.may_be_proposed(plan) {
+    expect app.proposal is some(proposal) and proposal.plan == plan and proposal.repeats == earlier
+  } else {
+    expect app.proposal is none and app.message.starts_with("No plan: ")
+  }
 }
