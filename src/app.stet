@@ -215,6 +215,14 @@ pub fn App.propose(edit self, now: Moment) {
 }
 
 pub fn App.propose_repeat(edit self, now: Moment) {
+  // It changes no entry, and what it shows repeats the night that it names.
+  claim identical(@household, old @household) and @evening == old @evening
+  claim if @proposal is some(proposal) {
+    @household.last_charged_before(@night()) is some(earlier)
+      and proposal.repeats == earlier.evening
+      and repeat.is_repeat(@night(), open_hours(@night(), now), earlier, proposal.plan)
+  }
+
   night = @night()
   @page = :grid
   @proposal = none
@@ -234,6 +242,13 @@ pub fn App.propose_repeat(edit self, now: Moment) {
 // A plan that was left on the screen may count on an hour that has since begun, or be for a night
 // that's now over.
 pub fn App.accept(edit self, now: Moment) {
+  // No other night's hours are touched.
+  claim every start: Moment {
+    if calendar.hours_of(old @evening).all(hour => hour.start != start) {
+      @household.usage.get(start) == (old @household).usage.get(start)
+    }
+  }
+
   proposal = @proposal.take() else return
   night = @night()
   window = open_hours(night, now)

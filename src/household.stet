@@ -160,5 +160,11 @@ fn Household.last_night_before(self, limit: Moment, test: fn(Usage) -> Bool) -> 
 // Every hour is stored, so that a later change to an earlier night can't alter this one. From then
 // on, the night counts toward the fee even when another is shown.
 pub fn Household.set_schedule(edit self, evening: Evening, schedule: [Usage]) {
+  claim every start: Moment {
+    if calendar.hours_of(evening).all(hour => hour.start != start) {
+      @usage.get(start) == (old @usage).get(start)
+    }
+  }
+
   for position, hour in calendar.hours_of(evening) { @usage[hour.start] = schedule[position] }
 }

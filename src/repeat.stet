@@ -26,6 +26,28 @@ pub fn Refusal.reason(self) -> Text {
 
 // Returns what should run in each hour of the night.
 pub fn propose(night: Night, earlier: Night, now: Moment) -> List<Usage> {
+  claim if succeeds { is_repeat(night, open_hours(night, now), earlier, result) }
+  claim if succeeds { keeps_the_rules(night, open_hours(night, now), result) }
+
+  // Whatever the earlier night had, it never overloads the fuse in an hour that hasn't ended.
+  claim if succeeds {
+    every at, hour in night.hours {
+      if hour.start + 1h > now { night.home.load(result[at]) <= night.home.fuse }
+    }
+  }
+
+  // It's only refused if it would break a rule, or leave the car short by the amount that's given.
+  claim if fails Refusal.falls_short(missing) {
+    missing > 0
+      and missing == night.with_schedule(copied(night, open_hours(night, now), earlier)).shortfall()
+  } else if fails {
+    not keeps_the_rules(
+      night,
+      open_hours(night, now),
+      copied(night, open_hours(night, now), earlier),
+    )
+  }
+
   window = open_hours(night, now)
   plan = copied(night, window, earlier)
   if broken_rule(night, window, plan) is some(refusal) { fail refusal }
@@ -36,7 +58,30 @@ pub fn propose(night: Night, earlier: Night, now: Moment) -> List<Usage> {
   plan
 }
 
+// Whether a plan has the earlier night's charging in the window, and tonight's other rows.
+pub spec fn is_repeat(night: Night, window: Window, earlier: Night, plan: [Usage]) -> Bool {
+  plan.size == night.hours.size and every at, hour in night.hours {
+    plan[at].other == hour.usage.other
+      and plan[at].heater == hour.usage.heater
+      and plan[at].dishwasher == hour.usage.dishwasher
+      and if window.start <= at < window.end { had_power(earlier, hour.clock, plan[at].car) }
+  }
+}
+
+// Of two hours with the same time, the second counts. For a time that's skipped, the one before
+// does.
+spec fn had_power(earlier: Night, clock: Int, power: Kw) -> Bool {
+  time = if earlier.hours.any(hour => hour.clock == clock) { clock } else { clock - 1 }
+  any at, hour in earlier.hours {
+    hour.clock == time
+      and hour.usage.car == power
+      and every later in at + 1..earlier.hours.size { earlier.hours[later].clock != time }
+  }
+}
+
 fn copied(night: Night, window: Window, earlier: Night) -> List<Usage> {
+  claim is_repeat(night, window, earlier, result)
+
   clocks = earlier.hours.map(hour => hour.clock)
   List.filled_by(night.hours.size, at => {
     hour = night.hours[at]
