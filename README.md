@@ -23,14 +23,22 @@ A full-screen terminal program for a Norwegian household. It weighs cheap hours 
 
 Tab goes through the pages, and Help explains the keys. A new file starts with made-up settings and fees, so fill in Home, Fee steps and this month's Peaks first. Every night that you've changed or planned counts toward the fee, and Peaks shows what each day has from those grids. Enter a day's peak only once the day is over, since it replaces the other nights' hours for that day. In the Grid, type or paste the prices, and switch appliances with Space. Then p proposes a plan, Enter accepts it, and q prints the timers. The screen suits 80 by 24 or more.
 
+## Charging as you did last time
+
+Wherever p works, r proposes to leave the charger as it is. It takes the Car row of the latest earlier night that has any charging, planned or entered by hand, and says which: "Repeats the charging from Wed 14 Jan." You see the usual marks, warnings and bill. Enter accepts it, and Esc keeps your hours.
+
+- **It fills the hours that p would plan,** each with the power that the earlier night had at that time on the clock. If tonight has 02:00 twice, both get that power. If the earlier night had it twice, the second counts, and if it had none, its 01:00 does.
+- **Nothing is adjusted.** The other rows stay as they are, and the charging isn't trimmed if the car needs less. Prices and the aim play no part, so r works before the prices are in.
+- **There's no plan** if no earlier night has any charging, if the charger can no longer give one of the powers, if the fuse would be overloaded, or if a continuous car would be paused. Nor is there one if the car would be short and p could charge it more. The screen then says how much would be missing.
+
 ## Aiming for a step
 
 With no aim, a plan only thinks of tonight, and may use room that a later night needs. On Fee steps, Space makes a step your aim for every month, or clears it. The aim stays with the step that starts at the same kW, and goes if that's removed.
 
 - **The ceiling** is the highest total that every day from this evening on could reach with the month still in your aim, less the Margin on Home. It goes by the days' peaks so far, with this night's three appliances off. The Grid has a row for it, the sheet has a line for each month, and both warn of hours above it in which an appliance runs. The top step has none.
 - **A lost aim.** If the month would miss your aim even with no use on its remaining days, the lowest step that's still possible becomes that month's aim. You're told, and your setting stays.
-- **A plan** charges the car as fully as with no aim. Then it keeps the aim of each month that the night touches, and if no such plan can, you get the plan that no aim gives. Then its worst hour passes the ceiling by as little as possible, counting the hours in which it puts the car or an appliance that it may move. Then it takes the cheapest energy. The fee isn't weighed, since you've accepted that step.
-- **Is it the right aim?** A proposed plan is compared with the one for the next step up, over the mornings that are left in the month: "One step higher would save 50.61 kr in 17 such nights, and cost 140.00 kr." That's left out if there's no higher step or no saving.
+- **A plan** from p charges the car as fully as with no aim. Then it keeps the aim of each month that the night touches, and if no such plan can, you get the plan that no aim gives. Then its worst hour passes the ceiling by as little as possible, counting the hours in which it puts the car or an appliance that it may move. Then it takes the cheapest energy. The fee isn't weighed, since you've accepted that step.
+- **Is it the right aim?** That plan is compared with the one for the next step up, over the mornings that are left in the month: "One step higher would save 50.61 kr in 17 such nights, and cost 140.00 kr." That's left out if there's no higher step or no saving.
 
 ## How sure it is
 
@@ -42,27 +50,29 @@ With no aim, a plan only thinks of tonight, and may use room that a later night 
 - The shortfall is what the car needs, less what the grid gives it while it's plugged in, as far as the charger can give that. The printed sheet's text states it, and the Grid page hands it to the screen. That it fits there, and that the sheet is printed at the end, is only tested.
 - There's a warning whenever a continuous appliance has a pause in the grid, even one that was entered by hand. That it names the right appliance is only tested.
 - Each appliance's list of timers runs just what the grid has, and leaves nothing on. Writing them out, with their times, is only tested.
-- The hours that a plan may use run from the first that hasn't begun with the car plugged in, until the car leaves, and a night that's over is planned whole. A plan is only refused for a missing price if one of them has none, and for an overloaded hour if no plan could keep the fuse. That's never an hour that has ended, unless the night is over.
+- The hours that a plan may use run from the first that hasn't begun with the car plugged in, until the car leaves, and a night that's over is planned whole. A plan from p is only refused for a missing price if one of them has none, and for an overloaded hour if no plan could keep the fuse. That's never an hour that has ended, unless the night is over.
 - If no remaining day's peak passes the ceiling, and the earlier days' peaks stay as they count now, the month ends in its aim or lower. The ceiling is the room less the margin, but at least 0, and 0.1 kW more room wouldn't be safe, up to the 999.9 kW that a day can have. A month only gets a higher aim if days with no use would miss yours. Looking up your aim for each of the night's months, drawing the ceiling, and saying that an aim is lost are only tested.
 - There's a warning whenever an appliance runs in an hour above its month's ceiling. Naming those hours, and that it fits on the screen, are only tested.
-- A night that gets a plan with no aim is never refused one with an aim.
+- A night that gets a plan from p with no aim is never refused one with an aim.
+- In each hour that it fills, a repeat gives the car just the power that the night that it names had at that time, and tonight's other rows stay as they are. Proposing it changes no entry, and accepting a plan changes no stored hour outside tonight. Finding the latest night with any charging, naming it on the screen, and that no two nights share an hour are only tested.
 - The program only reaches its file through the code that loads and saves it.
 
 These say nothing of a call that panics or never ends.
 
 **Checked on every call**
-- A plan stays within the main fuse in every hour that hasn't ended, and in all of a night that's over. It adds nothing to the other hours, leaves a continuous water heater or dishwasher alone, doesn't pause a continuous car in the hours that it plans, and gives the water heater and the dishwasher all their hours. It's proved that the planner returns no plan that fails this check. Putting an accepted plan in the grid is only tested.
-- A plan leaves the car just as short with an aim as with none, since both are checked against the same schedule. It's proved that this check is enough.
+- A plan, from p or r, stays within the main fuse in every hour that hasn't ended, and in all of a night that's over. It adds nothing to the other hours, leaves a continuous water heater or dishwasher alone, doesn't pause a continuous car in the hours that it plans, and gives the water heater and the dishwasher all their hours. It's proved that neither returns a plan that fails this check. Putting an accepted plan in the grid is only tested.
+- A plan from p leaves the car just as short with an aim as with none, since both are checked against the same schedule. It's proved that this check is enough.
 
 **Only tested**
 
 The drawn nights are from any year, have other nights before and after them, and lean toward clock changes and the ends of months. They're compared with plain models that share no rules with the program.
-- That a plan is found whenever there is one, and only falls short if every schedule would, with an aim or without. This is compared on whole nights in ordinary homes, planned before, during and after the night.
-- That a plan is the best by its bill, then its moved hours, then its peaks, and that with an aim it follows the order above. This is compared with trying every schedule, in tiny homes with up to five hours left to plan. On whole nights, it's only compared with the family's own hours and with moving 0.1 kWh.
+- That p finds a plan whenever there is one, and only falls short if every schedule would, with an aim or without. This is compared on whole nights in ordinary homes, planned before, during and after the night.
+- That p's plan is the best by its bill, then its moved hours, then its peaks, and that with an aim it follows the order above. This is compared with trying every schedule, in tiny homes with up to five hours left to plan. On whole nights, it's only compared with the family's own hours and with moving 0.1 kWh.
+- That r proposes the repeat just when it keeps the rules and no schedule would leave the car less short, and that Enter stores what was shown or shows a fresh one, on drawn nights.
 - The energy bill, the grid's totals, Step up at, the △, STEP and FUSE marks, the days on Peaks, and the sheet's times, on drawn nights. The clock is compared on every night of 30 years.
 - What one step higher would save and cost, on drawn nights, against setting that aim and planning again.
 - That prices and fees are read as they're meant or else refused, and that an entry changes no other field without saying so, on drawn input.
 - The other warnings, the keys and the other pages, by examples and random keys.
 - Saving, including crashes, a power cut, a full or failing disk and several copies at once.
 
-An ordinary night is planned in about 30 ms. The hardest that we found took 22 s, during which the screen waits: 250 kWh over 24 hours, with 12 movable hours for each other appliance. With an aim, p works out up to four plans, and such a night has taken about 40 s.
+An ordinary night is planned in about 30 ms. The hardest that we found took 22 s, during which the screen waits: 250 kWh over 24 hours, with 12 movable hours for each other appliance. With an aim, p works out up to four plans, and such a night has taken about 40 s. r takes about half a second on such a night if the car would be short, and is otherwise immediate.

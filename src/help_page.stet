@@ -17,6 +17,7 @@ const lines: List<(Text, Text)> = [
   ("Delete", "Clear a cell, a peak or a step."),
   ("[  ]", "Go to the night before or after."),
   ("p", "Propose a plan for the morning's departure."),
+  ("r", "Propose the same charging as last time. It needs no prices."),
   ("q", "Print the timer settings, and quit. Entries are saved as you go."),
   ("", ""),
   ("øre/kWh", "All that a kWh costs you, with grid rent, taxes and any support."),
@@ -40,7 +41,12 @@ const lines: List<(Text, Text)> = [
   ),
   (
     "Right aim?",
-    "A proposed plan says what aiming one step higher would save in energy, if the month's remaining nights were like this one, and what that step would add to the fee.",
+    "A plan from p says what aiming one step higher would save in energy, if the month's remaining nights were like this one, and what that step would add to the fee.",
+  ),
+  ("", ""),
+  (
+    "As before",
+    "r takes the Car row of the latest earlier night with any charging, and fills the hours that p would, by the clock. Nothing is trimmed or moved. There's no plan if that would overload the fuse, pause a continuous car, ask for a power that the charger can't give, or leave the car shorter than p could.",
   ),
 ]
 

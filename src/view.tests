@@ -525,6 +525,15 @@ test "Help explains the aim, and can be scrolled to its end" {
   }
 }
 
+test "Help explains r" {
+  var sitting = Sitting()
+  expect cells(sitting.press(shift_tab), " r ")
+    .starts_with("Propose the same charging as last time")
+  screen = sitting.press(down.repeat(30))
+  expect cells(screen, " As before").starts_with("r takes the Car row")
+  expect screen.contains("than p could.")
+}
+
 test "with no aim, or the top step, the grid and the sheet are as they were, whatever the margin" {
   var sitting = aiming(6, margin: "0.5")
   expect sitting.press(each("", "\t\t\t{down.repeat(6)} \t\t")) == screen_after("")
