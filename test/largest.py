@@ -3,6 +3,8 @@
 
 The night has 25 hours, the car needs the most that can be entered, and everything can be moved.
 It's planned with no aim, and then with the last step but one, whose comparison plans the top step.
+The only earlier charging is ten years back. Repeating it is just enough for this night, but not for
+the next, where r has to work out whether a plan could do better.
 """
 import datetime
 import fcntl
@@ -40,6 +42,8 @@ household = {
         for i, hour in enumerate(hours)
     ],
 }
+for _, usage in household["usage"][-34:-10]:  # The night from 3 November 2017.
+    usage["car"] = 10.5
 with open("large.json", "w") as file:
     json.dump(household, file)
 
@@ -61,10 +65,12 @@ def press(keys, expected):
 
 try:
     press(b"", b"250.0 kWh short")
-    press(b"\x1b[B" + REDRAW, b"rest of the home")
+    press(b"]r", b"8.5 kWh short, and p can do better")  # Ctrl-L would clear this message.
+    press(b"[\x1b[B" + REDRAW, b"rest of the home")
     press(b"p" + REDRAW, b"The car has its 250.0 kWh")
     press(b"\r\t\t\t" + b"\x1b[B" * 5 + b" p" + REDRAW, b"higher")
-    press(b"\rq", b"to the bill")
+    press(b"\rr" + REDRAW, b"Repeats the charging from")
+    press(b"\x1bq", b"to the bill")
     assert program.wait(60) == 0
 finally:
     program.kill()
