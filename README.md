@@ -43,25 +43,48 @@ With no aim, a plan only thinks of tonight, and may use room that a later night 
 ## How sure it is
 
 **Proved**
-- A month's fee is that of the step for the average of its three highest days, and no day counts twice. Each peak that counts was entered for its day, is in the shown grid on that day, or, with none entered, is that day's highest hour in the other nights that are stored. No higher one of those is overlooked. Which hours make up a night or a day, what the clock shows in them, which keys store a night, and what an unchanged night inherits are only tested.
+
+*The fee*
+- A month's fee is that of the step for the average of its three highest days, or of all its days if fewer have a peak. No day counts twice.
+- Each peak that counts is one that you entered, an hour of the shown night, or, on a day with none entered, an hour of another night that's stored. No higher one of those is overlooked.
 - Higher peaks in a night never lower the fee.
-- There's a step warning, with the amount, just when the appliances raise the fee. The hours that are marked raise it, alone or with one other, and the rest can all stay. Naming those hours and drawing their marks is only tested.
-- If a month's fee is higher with a night than without it, there's a warning, about the appliances or about other use. That the one about other use has the right amount, and only comes when it should, is only tested.
-- The shortfall is what the car needs, less what the grid gives it while it's plugged in, as far as the charger can give that. The printed sheet's text states it, and the Grid page hands it to the screen. That it fits there, and that the sheet is printed at the end, is only tested.
-- There's a warning whenever a continuous appliance has a pause in the grid, even one that was entered by hand. That it names the right appliance is only tested.
-- Each appliance's list of timers runs just what the grid has, and leaves nothing on. Writing them out, with their times, is only tested.
-- The hours that a plan may use run from the first that hasn't begun with the car plugged in, until the car leaves, and a night that's over is planned whole. A plan from p is only refused for a missing price if one of them has none, and for an overloaded hour if no plan could keep the fuse. That's never an hour that has ended, unless the night is over.
-- If no remaining day's peak passes the ceiling, and the earlier days' peaks stay as they count now, the month ends in its aim or lower. The ceiling is the room less the margin, but at least 0, and 0.1 kW more room wouldn't be safe, up to the 999.9 kW that a day can have. A month only gets a higher aim if days with no use would miss yours. Looking up your aim for each of the night's months, drawing the ceiling, and saying that an aim is lost are only tested.
-- There's a warning whenever an appliance runs in an hour above its month's ceiling. Naming those hours, and that it fits on the screen, are only tested.
+
+*The warnings*
+- There's a step warning, with the amount, just when the fee would be lower with this night's appliances off. So there's none if another night has already cost that step. Each marked hour raises the fee, alone or with one other, and the rest can all stay.
+- If a night raises the fee of a month that has other peaks, there's a warning, about the appliances or about other use. That the one about other use has the right amount, and only comes when it should, is only tested.
+- If the car is short, the screen and the sheet say by how much. That's its need, less what the charger can give of the grid's hours while the car is plugged in.
+- There's a warning whenever a continuous appliance has a pause in the grid, even one that you entered by hand.
+- There's a warning whenever an appliance runs in an hour above its month's ceiling.
+
+*The aim*
+- If no remaining day's peak passes the ceiling, and the earlier days' peaks stay as they count now, the month ends in its aim or lower. If your aim is lost, that means the step that took its place.
+- The ceiling leaves your margin free, but is never below 0. That it's no lower than it has to be, and that an aim is only lost when it can't be kept, are only tested.
 - A night that gets a plan from p with no aim is never refused one with an aim.
-- In each hour that it fills, a repeat gives the car just the power that the night that it names had at that time, and tonight's other rows stay as they are. Proposing it changes no entry, and accepting a plan changes no stored hour outside tonight. Finding the latest night with any charging, naming it on the screen, and that no two nights share an hour are only tested.
+
+*Plans and timers*
+- A plan's hours run from the first plugged-in hour that hasn't begun until the car leaves. A night that's over is planned whole.
+- p only refuses for a missing price if one of those hours has none. It only refuses for an overloaded hour if no plan could pass the checks below, and never for an hour that has ended, unless the night is over. Its other refusal, that the fuse has no room for the other appliances, is only tested.
+- In each hour that it fills, a proposed repeat gives the car just the power that the earlier night had at that time. It leaves tonight's other rows alone. Finding the latest night with any charging is only tested.
+- Proposing a repeat changes no entry, and accepting any plan changes no stored use outside tonight's hours.
+- Each appliance's timers run just what the grid has, and leave nothing on.
+
+*The file*
 - The program only reaches its file through the code that loads and saves it.
 
-These say nothing of a call that panics or never ends.
+The proofs say nothing of a call that panics or never ends. They also rely on these jobs, which are only tested:
+- **The calendar:** which hours make up a night or a day, what the clock shows in them, and that no two nights share one.
+- **Your entries:** reading what you type or paste, which keys store a night, what an unchanged night inherits, and looking up your aim for each month.
+- **Accepting a plan:** that Enter stores just what was shown, and turns down a plan that has gone stale.
+- **The screen and the sheet:** showing the right night, its fee, marks and ceiling, saying that an aim is lost, naming hours, nights and appliances, writing out the timers, and that it all fits and is printed.
 
 **Checked on every call**
-- A plan, from p or r, stays within the main fuse in every hour that hasn't ended, and in all of a night that's over. It adds nothing to the other hours, leaves a continuous water heater or dishwasher alone, doesn't pause a continuous car in the hours that it plans, and gives the water heater and the dishwasher all their hours. It's proved that neither returns a plan that fails this check. Putting an accepted plan in the grid is only tested.
-- A plan from p leaves the car just as short with an aim as with none, since both are checked against the same schedule. It's proved that this check is enough.
+
+It's proved that neither p nor r proposes a plan that fails these checks:
+- It stays within the main fuse in every hour that hasn't ended, and in all of a night that's over.
+- In the hours that it plans, it only asks the charger for powers that it can give. It adds nothing to any other hour.
+- It gives the water heater and the dishwasher all their hours, and leaves either alone if it's continuous.
+- It doesn't pause a continuous car in the hours that it plans. It may restart one that had already stopped, with the warning of a pause.
+- With an aim, p charges the car just as fully as with none.
 
 **Only tested**
 
