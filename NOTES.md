@@ -1,7 +1,7 @@
 # Notes
 
 ## Open questions
-- Should r show a repeat that leaves the car short, when another plan could charge it more? The ticket only says what happens if the car needs less. Rule 4 forbids such a plan, and rule 11 forbids topping it up, so r says "No plan:" and how much would be missing. To have it shown with the usual warning, limit rule 4's second sentence to p.
+None.
 
 ## Rules that must always hold
 1. Each day gives at most one peak to my monthly fee, however many nights touch it, and no higher one that counts is overlooked. The fee is the step for the average of the three highest.
