@@ -11,6 +11,7 @@ pub const down = "\x1b[B"
 pub const right = "\x1b[C"
 pub const left = "\x1b[D"
 pub const delete = "\x1b[3~"
+pub const backspace = "\x7f"
 pub const shift_tab = "\x1b[Z"
 pub const escape = "\x1b"
 pub const home_key = "\x1b[H"

@@ -8,7 +8,9 @@ import ./plan_rules
 import ./storage
 import ./timers
 import ./helpers { at, evening, moment }
-import ./sitting { Sitting, delete, down, end_key, escape, home_key, left, right, shift_tab, up }
+import ./sitting {
+  Sitting, backspace, delete, down, end_key, escape, home_key, left, right, shift_tab, up,
+}
 import ./units
 import ./bill
 
@@ -250,6 +252,28 @@ test "the home's settings and the fee's steps reach the grid" {
 test "a slip in one fee doesn't wipe out the others without a word" {
   screen = screen_after("\t\t\t" + down.repeat(4) + "6300\r")
   expect screen.contains("770.00") and screen.contains("1450.00")
+}
+
+test "Backspace leaves the fee steps alone, and Delete says which one went" {
+  var sitting = Sitting(), expected = example.family()
+  expected.tariff.steps[2].fee = 370
+  _ = sitting.press("\t\t\t" + down + down + backspace.repeat(3) + "370\r")
+  expect sitting.app.household == expected
+
+  grid = sitting.press("\t\t")
+  expect cells(grid, "January fee").starts_with("370.00 kr")
+  expect grid.contains("Step up: the monthly fee rises by 160.00 kr because of 02:00–05:00.")
+
+  steps = sitting.press("\t\t\t" + down.repeat(3) + delete)
+  expect steps.contains("Removed 10–15 kW, which was 490.00 kr.")
+  expect cells(steps, " 5–15 kW").starts_with("370.00 kr")
+}
+
+test "Backspace works while a fee is typed, and clears a cell or a peak" {
+  expect cells(screen_after("\t\t\t" + down + down + "379" + backspace + "0\r"), " 5–10 kW")
+    .starts_with("370.00 kr")
+  expect screen_after(backspace).contains("with no price yet: 17:00–18:00.")
+  expect cells(screen_after("\t" + backspace), " Thu 1 Jan").starts_with("– kW")
 }
 
 // Returns the names of the steps that Fee steps marks as the aim.
