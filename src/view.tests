@@ -1,4 +1,5 @@
 import json
+import random
 import time
 import ./drawn
 import ./example
@@ -709,6 +710,7 @@ const all_keys = [
   home_key,
   end_key,
   delete,
+  backspace,
   escape,
   shift_tab,
   "\t",
@@ -735,6 +737,30 @@ test "no keys break the program, or leave entries that can't be read back" (choi
 
   entered = sitting.app.household
   expect json.decode_saved<household.Household>(storage.file_text(entered)) == entered
+}
+
+test "whatever is pressed, only Delete removes a fee step, and the screen says what went" (
+  seed: Int,
+) {
+  var rng = random.new(seed), sitting = aiming(rng.below(7))
+  _ = sitting.press("\t\t\t" + down.repeat(rng.below(8)))
+
+  // A plan is slow, so the keys that ask for one are left to the test above.
+  keys = all_keys.filter(key => not key.starts_with("p")) + [delete, delete, backspace, down, "7"]
+  for _ in 0..30 {
+    before = copy sitting.app.household.tariff
+    key = keys[rng.below(keys.size)]
+    screen = sitting.press(key)
+    after = sitting.app.household.tariff
+    gone = before.steps.filter(step => after.steps.all(kept => kept.from != step.from))
+    expect screen.count("Removed") == gone.size
+    for position, step in before.steps {
+      if not gone.has(step) { continue }
+      expect key == delete
+      expect screen.contains("Removed {before.step_name(position)}, which was {step.fee} kr.")
+      expect screen.contains("The aim has been cleared") == (before.aim == step.from)
+    }
+  }
 }
 
 type Move = key(u8) | plan | enter | wait(u8)
