@@ -16,6 +16,7 @@ None.
 10. If an appliance runs in an hour above the ceiling, I'm warned.
 11. In each hour that it fills, a repeated plan gives the car just the power that it had at that time in the earlier night.
 12. Repeating never changes the earlier night, or tonight's other rows.
+13. A fee step never goes without my being told.
 
 ## Other rules
 - A grid runs from noon to noon in Norwegian time, in whole hours, and has 23 or 25 when the clocks change. The program opens the one that ends with the next departure.
@@ -47,6 +48,7 @@ None.
 - A crowded screen may cut a warning's list of hours short, and then the bill's last lines. At 80 by 24, it takes eight or more warnings to push off the line about a lost aim. The printed sheet has all the hours, and that line.
 - A night that hasn't been changed has the latest earlier night's other use, water heater and dishwasher, and no charging. When the clocks change, each run keeps its length, so it may end an hour earlier or later. With no earlier night, other use is 1 kW.
 - A higher step never has a lower fee. Setting one fee moves any other that would be out of order, and the screen says what those were.
+- Delete removes a fee step other than the first, and the screen says which, what its fee was, and whether the aim went too. On Fee steps, Backspace only works while typing.
 - If another copy has changed the file, it's read again, and the user is asked to repeat the changes that hadn't been saved. Entries that can't be saved at the end are printed.
 - After a save fails, the screen says so until one works, even if the change is undone.
 - Ctrl-C saves, but prints no timers.

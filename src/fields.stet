@@ -96,22 +96,26 @@ fn toggle_continuous(edit house: Home, appliance: Appliance) {
   }
 }
 
-// Removes a peak, or a step other than the first. The other fields always need a value. If the aim
-// goes too, returns a notice of that.
+// Removes a peak, or a step other than the first. The other fields always need a value. For a step,
+// returns a notice of what went.
 pub fn Field.erase(self, edit household: Household) -> Text? {
   match self {
     :peak(day) => _ = household.peaks.swap_remove(day)
     :step(position) if position > 0 => {
-      was_aim = household.tariff.aimed_step() == position
+      notice = removal_notice(household.tariff, position)
       household.tariff = household.tariff.without_step(position)
-      if was_aim {
-        return "The aim has been cleared, since its step was removed."
-      }
+      return notice
     }
     else => {}
   }
 
   none
+}
+
+fn removal_notice(before: Tariff, position: Size) -> Text {
+  removed = "Removed {before.step_name(position)}, which was {before.steps[position].fee} kr."
+  if before.aimed_step() != position { return removed }
+  "{removed}\nThe aim has been cleared, since its step was removed."
 }
 
 fn Setting.enter(self, edit house: Home, word: Str) {

@@ -49,7 +49,7 @@ test "a new step starts with the fee of the one that it divides, and the first c
   expect Field.new_step.enter(edit household, "7,5") is none
   expect household.tariff.steps[3] == Step { from: 7.5, fee: 350 }
 
-  expect Field.step(3).erase(edit household) is none
+  expect Field.step(3).erase(edit household) == "Removed 7.5–10 kW, which was 350.00 kr."
   expect Field.step(0).erase(edit household) is none
   expect household == Household.new()
 }

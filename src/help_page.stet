@@ -14,7 +14,7 @@ const lines: List<(Text, Text)> = [
     "Space",
     "Turn an appliance on or off, or repeat the previous hour's number. On Fee steps, make a step your aim, or clear it.",
   ),
-  ("Delete", "Clear a cell, a peak or a step."),
+  ("Delete", "Clear a cell or a peak, as Backspace does, or remove a fee step."),
   ("[  ]", "Go to the night before or after."),
   ("p", "Propose a plan for the morning's departure."),
   ("r", "Propose the same charging as last time. It needs no prices."),

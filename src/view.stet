@@ -74,7 +74,8 @@ fn handle_keys(edit app: App, now: Moment) {
 
 fn handle_changes(edit app: App) {
   if ui.is_pressed(:char(' '), help: space_help(app)) { app.toggle() }
-  if ui.is_pressed(:delete) or ui.is_pressed(:backspace) { app.erase() }
+  if ui.is_pressed(:delete) { app.erase() }
+  if app.page is not :steps and ui.is_pressed(:backspace) { app.erase() }
   ui.on_event(event => {
     match event {
       :key(:char(char), :plain) if char is '0'..='9' | '-' => app.draft = "{char}"
