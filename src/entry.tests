@@ -2,7 +2,7 @@
 import random { Rng }
 import ./drawn { one_of }
 import ./example
-import ./sitting { Sitting, down }
+import ./sitting { Sitting, down, pasted }
 import ./units { Kroner, Ore }
 
 data Spelling { thousands: Text, decimal_mark: Text }
@@ -28,8 +28,6 @@ fn some_amount(edit rng: Rng) -> Int {
   amount = rng.below(one_of(edit rng, [1000, 10_000, 100_000, 999_900, 999_900]))
   amount - amount % one_of(edit rng, [1, 100, 1000, 1000])
 }
-
-fn pasted(text: Str) -> Text { "\x1b[200~{text}\x1b[201~" }
 
 test "a list of prices is entered just as it's meant, or not at all" (seed: Int) {
   var rng = random.new(seed)

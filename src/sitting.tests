@@ -17,6 +17,8 @@ pub const escape = "\x1b"
 pub const home_key = "\x1b[H"
 pub const end_key = "\x1b[F"
 
+pub fn pasted(text: Str) -> Text { "\x1b[200~{text}\x1b[201~" }
+
 pub data Sitting { app: App, session: ui.Session, now: Moment = Moment.epoch() }
 
 // The example family's program, on a screen of 80 by 24.

@@ -10,7 +10,7 @@ import ./storage
 import ./timers
 import ./helpers { at, evening, moment }
 import ./sitting {
-  Sitting, backspace, delete, down, end_key, escape, home_key, left, right, shift_tab, up,
+  Sitting, backspace, delete, down, end_key, escape, home_key, left, pasted, right, shift_tab, up,
 }
 import ./units
 import ./bill
@@ -66,6 +66,29 @@ test "a day's pasted prices run on into the next night" {
   expect screen.contains("Entered 24 prices, from Thu 00:00 to Fri 00:00.")
   expect cells(sitting.press("]" + home_key), "øre/kWh")
     == "12 13 14 15 16 17 18 19 20 21 22 23 ? ?"
+}
+
+fn column(numbers: Str) -> Text { pasted(numbers.replace(" ", "\n") + "\n") }
+
+test "two pasted columns of prices stay apart" {
+  var sitting = Sitting()
+  evening_prices = column("214 188 161 139 121 104 92")
+  morning_prices = column("81 74 66 63 69 85 118 172 205 181 156 140")
+  expect sitting.press("]" + evening_prices + morning_prices + "\r")
+    .contains("Entered 19 prices, from Thu 17:00 to Fri 12:00.")
+  expect sitting.app.night().hours[at(23)..=at(0)].map(hour => hour.price) == [92, 81]
+
+  expect cells(sitting.press("p"), "This night").starts_with("68.42 kr")
+  expect charging(sitting) == "02:7.4 03:7.4 04:7.2"
+}
+
+test "a paste's numbers stay apart from those that are typed before and after it" {
+  expect cells(screen_after("]21" + column("5 120") + "13\r"), "øre/kWh")
+    .starts_with("21 5 120 13 ?")
+}
+
+test "a paste that ends in a digit can be edited from there" {
+  expect cells(screen_after("]" + pasted("5\t12") + "0\r"), "øre/kWh").starts_with("5 120 ?")
 }
 
 test "a price with a space after its thousands isn't taken for two" {
