@@ -2,8 +2,8 @@
 import random { Rng }
 import ./drawn { one_of }
 import ./example
-import ./sitting { Sitting, down, pasted }
-import ./units { Kroner, Ore }
+import ./sitting { Sitting, down, home_key, left, pasted }
+import ./units { Kroner, Kw, Ore }
 
 data Spelling { thousands: Text, decimal_mark: Text }
 
@@ -50,11 +50,62 @@ test "a list of prices is entered just as it's meant, or not at all" (seed: Int)
   expect sitting.app.household == if is_refused { example.family() } else { expected }
 
   // Plain numbers are taken, unless just a space comes between one digit and three.
-  is_in_doubt = (separator == " " or is_open) and any at in 1..meant.size {
+  is_in_doubt = separator == " " and any at in 1..meant.size {
     meant[at - 1] < 1000 and meant[at - 1] % 100 == 0 and 10_000 <= meant[at] < 100_000
   }
 
   if spelling.thousands.is_empty() and not is_in_doubt { expect not is_refused }
+}
+
+const cell_ends: List<Text> = ["\t", ";", "; ", "\n", "\r", "\r\n"]
+
+// Returns the keys that put these cells on the typing line, in a mix of typing and pastes.
+fn keys_for(cells: [Text], edit rng: Rng) -> Text {
+  var keys = "", at = 0, is_in_cell = false
+  while at < cells.size {
+    if rng.chance(0.3) {
+      keys.add(if is_in_cell { ";{cells[at]}" } else { cells[at] })
+      is_in_cell = rng.chance(0.7)
+      if not is_in_cell { keys.add(";") }
+      at += 1
+      continue
+    }
+
+    // Where the typing line's cursor is makes no difference to a paste.
+    if at > 0 and rng.chance(0.3) {
+      keys.add(if rng.chance(0.5) { left } else { home_key })
+    }
+
+    end = rng.between(at + 1, cells.size)
+    cell_end = cell_ends[rng.below(cell_ends.size)]
+    is_in_cell = rng.chance(0.5)
+    keys.add(pasted(cells[at..end].join(cell_end) + if is_in_cell { "" } else { cell_end }))
+    at = end
+  }
+
+  keys
+}
+
+test "however a list is split between pastes and typing, each number gets its own hour" (
+  seed: Int,
+) {
+  var rng = random.new(seed), sitting = Sitting(), expected = example.family()
+  var cells = List<Text>()
+  row = each(0, 1, 2)
+  for offset in 0..rng.between(1, 8) {
+    start = sitting.app.hour().start + 1h * offset
+    price = one_of(edit rng, [rng.below(10), rng.between(-99, 999)])
+    power = Kw.units(one_of(edit rng, [0, 20, rng.between(14, 74)]))
+    cells.push(if row == 0 { "{price}" } else { power.text().without_trailing_zeros() })
+    match row {
+      0 => expected.prices[start] = Ore(price)
+      1 => expected.usage[start].other = power
+      else => expected.usage[start].car = power
+    }
+  }
+
+  _ = sitting.press(down.repeat(row) + keys_for(cells, edit rng) + "\r")
+  expect sitting.app.draft is none and sitting.app.household == expected
 }
 
 test "a fee is entered just as it's meant, or not at all" (seed: Int) {
