@@ -17,6 +17,7 @@ None.
 11. In each hour that it fills, a repeated plan gives the car just the power that it had at that time in the earlier night.
 12. Repeating never changes the earlier night, or tonight's other rows.
 13. A fee step never goes without my being told.
+14. Each number that I paste goes whole into its own hour, or nothing is entered.
 
 ## Other rules
 - A grid runs from noon to noon in Norwegian time, in whole hours, and has 23 or 25 when the clocks change. The program opens the one that ends with the next departure.
@@ -52,5 +53,6 @@ None.
 - If another copy has changed the file, it's read again, and the user is asked to repeat the changes that hadn't been saved. Entries that can't be saved at the end are printed.
 - After a save fails, the screen says so until one works, even if the change is undone.
 - Ctrl-C saves, but prints no timers.
+- Every paste is added at the end of the typing line, as numbers of its own, wherever the line's cursor is. If it ends with a line break, a tab or a semicolon, what's typed next starts a new number. Otherwise typing goes on in its last one.
 - An amount with a thousands separator is refused. So are prices such as `5 120`, which could be one or two, until they're written as `5120` or `5; 120`.
 - Numbers outside these ranges are refused: 0 to 99.9 kW for a load, and from 0.1 for the fuse or an appliance; 0 to 9.9 kW for the margin; 0 to 250 kWh for the car; 0 to 999.99 kW for a peak or a step; -999 to 9999 øre; and 0 to 99,999 kr for a fee.

@@ -16,9 +16,17 @@ pub fn words(typed: Str) -> List<Text> {
   found
 }
 
-// Joins the cells of a pasted row or column, so that they can't be taken for parts of one number.
-pub fn on_one_line(pasted: Str) -> Text {
-  pasted.split_in(ascii_set("\t\r\n")).filter(cell => not cell.is_blank()).join("; ")
+// Splits a row or a column into its cells, and keeps those that are empty.
+fn cells(text: Str) -> List<Text> {
+  text.replace("\r\n", "\n").split_in(ascii_set(";\t\r\n")).map(cell => Text(cell))
+}
+
+// Returns the typing line with a paste's cells at its end. Semicolons keep them apart from each
+// other and from what's there, so that they can't be taken for parts of one number.
+pub fn with_paste(line: Str, pasted: Str) -> Text {
+  is_in_cell = cells(line).last() is some(cell) and not cell.is_blank()
+  joint = if is_in_cell { "; " } else { "" }
+  "{line}{joint}{cells(pasted).map(cell => Text(cell.trim_start())).join("; ")}"
 }
 
 pub fn prices(typed: Str) -> List<Price> {

@@ -80,7 +80,7 @@ fn handle_changes(edit app: App) {
     match event {
       :key(:char(char), :plain) if char is '0'..='9' | '-' => app.draft = "{char}"
       :key(:char('.' | ','), :plain) => app.draft = "0."
-      :paste(text) => app.draft = entry.on_one_line(text)
+      :paste(text) => app.draft = entry.with_paste("", text)
       else => return false
     }
 
@@ -98,6 +98,13 @@ fn space_help(app: App) -> Str {
 }
 
 fn show_draft(edit app: App) {
+  // The input would put a paste at its cursor, and lose the ends of its cells.
+  ui.intercept_keys(event => {
+    :paste(text) = event else return false
+    app.draft = entry.with_paste(app.draft else return false, text)
+    true
+  })
+
   ui.row(gap: 1, () => {
     ui.label("›", style: palette.accent)
     var typed = app.draft else return
