@@ -91,6 +91,26 @@ test "a paste that ends in a digit can be edited from there" {
   expect cells(screen_after("]" + pasted("5\t12") + "0\r"), "øre/kWh").starts_with("5 120 ?")
 }
 
+test "a list with an empty cell before its last number is refused" {
+  keys = each(
+    down + down + pasted("\t".repeat(9) + "7,4\t7,4\t7,4"),
+    pasted("214\n\n161\n139\n"),
+    down + pasted("1;;2"),
+    down + "1; ;2",
+    pasted("214\r\n188\r\n\r\n") + column("139"),
+    "21" + pasted("\t5"),
+  )
+  var sitting = Sitting()
+  expect sitting.press("]" + keys + "\r").contains("A cell is empty")
+  expect sitting.app.household == example.family()
+}
+
+test "a Windows line break counts once, and empty cells after the last number are ignored" {
+  line_break = each("\r\n", "\n", "\r")
+  screen = screen_after("]" + pasted("214\r\n188\r\n" + line_break.repeat(2)) + "\r")
+  expect cells(screen, "øre/kWh").starts_with("214 188 ?")
+}
+
 test "a price with a space after its thousands isn't taken for two" {
   var sitting = Sitting()
   screen = sitting.press("\x1b[200~985,20\r1 316,00\r870,00\x1b[201~\r")
