@@ -63,9 +63,10 @@ const cell_ends: List<Text> = ["\t", ";", "; ", "\n", "\r", "\r\n"]
 fn keys_for(cells: [Text], edit rng: Rng) -> Text {
   var keys = "", at = 0, is_in_cell = false
   while at < cells.size {
-    if rng.chance(0.3) {
+    // Only a number opens the line, and an empty cell is only there once it's been ended.
+    if (at > 0 or not cells[at].is_blank()) and rng.chance(0.3) {
       keys.add(if is_in_cell { ";{cells[at]}" } else { cells[at] })
-      is_in_cell = rng.chance(0.7)
+      is_in_cell = not cells[at].is_blank() and rng.chance(0.7)
       if not is_in_cell { keys.add(";") }
       at += 1
       continue
@@ -78,7 +79,7 @@ fn keys_for(cells: [Text], edit rng: Rng) -> Text {
 
     end = rng.between(at + 1, cells.size)
     cell_end = cell_ends[rng.below(cell_ends.size)]
-    is_in_cell = rng.chance(0.5)
+    is_in_cell = not cells[end - 1].is_blank() and rng.chance(0.5)
     keys.add(pasted(cells[at..end].join(cell_end) + if is_in_cell { "" } else { cell_end }))
     at = end
   }
@@ -86,13 +87,21 @@ fn keys_for(cells: [Text], edit rng: Rng) -> Text {
   keys
 }
 
-test "however a list is split between pastes and typing, each number gets its own hour" (
+test "however a list is pasted and typed, each number gets its own hour, or a gap refuses it" (
   seed: Int,
 ) {
   var rng = random.new(seed), sitting = Sitting(), expected = example.family()
-  var cells = List<Text>()
+  var cells = List<Text>(), has_empty = false, has_gap = false
   row = each(0, 1, 2)
+  share_of_empty = each(0.0, 0.3)
   for offset in 0..rng.between(1, 8) {
+    if rng.chance(share_of_empty) {
+      cells.push(" ".repeat(rng.below(3)))
+      has_empty = true
+      continue
+    }
+
+    has_gap = has_empty
     start = sitting.app.hour().start + 1h * offset
     price = one_of(edit rng, [rng.below(10), rng.between(-99, 999)])
     power = Kw.units(one_of(edit rng, [0, 20, rng.between(14, 74)]))
@@ -104,8 +113,10 @@ test "however a list is split between pastes and typing, each number gets its ow
     }
   }
 
-  _ = sitting.press(down.repeat(row) + keys_for(cells, edit rng) + "\r")
-  expect sitting.app.draft is none and sitting.app.household == expected
+  screen = sitting.press(down.repeat(row) + keys_for(cells, edit rng) + "\r")
+  expect sitting.app.household == if has_gap { example.family() } else { expected }
+  expect screen.contains("A cell is empty") == has_gap
+  expect (sitting.app.draft is none) == (not has_gap and cells.any(cell => not cell.is_blank()))
 }
 
 test "a fee is entered just as it's meant, or not at all" (seed: Int) {
