@@ -54,5 +54,6 @@ None.
 - After a save fails, the screen says so until one works, even if the change is undone.
 - Ctrl-C saves, but prints no timers.
 - Every paste is added at the end of the typing line, as numbers of its own, wherever the line's cursor is. If it ends with a line break, a tab or a semicolon, what's typed next starts a new number. Otherwise typing goes on in its last one.
+- The whole typing line is one list, so empty cells at the end of a paste refuse it if more numbers are pasted or typed after them. Spaces at the very end of a paste aren't a cell. A refused list stays on the line, to be corrected.
 - An amount with a thousands separator is refused. So are prices such as `5 120`, which could be one or two, until they're written as `5120` or `5; 120`.
 - Numbers outside these ranges are refused: 0 to 99.9 kW for a load, and from 0.1 for the fuse or an appliance; 0 to 9.9 kW for the margin; 0 to 250 kWh for the car; 0 to 999.99 kW for a peak or a step; -999 to 9999 øre; and 0 to 99,999 kr for a fee.

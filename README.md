@@ -23,6 +23,14 @@ A full-screen terminal program for a Norwegian household. It weighs cheap hours 
 
 Tab goes through the pages, and Help explains the keys. A new file starts with made-up settings and fees, so fill in Home, Fee steps and this month's Peaks first. Every night that you've changed or planned counts toward the fee, and Peaks shows what each day has from those grids. Enter a day's peak only once the day is over, since it replaces the other nights' hours for that day. In the Grid, type or paste the prices, and switch appliances with Space. Then p proposes a plan, Enter accepts it, and q prints the timers. The screen suits 80 by 24 or more.
 
+## Pasting a list
+
+Paste a row or a column into the prices, Other use or Car, and Enter fills hour after hour from the cursor. Each paste is added at the end of the typing line, so a list may come in several.
+
+**A list can't have an empty cell before its last number.** The screen then says that a cell is empty, and nothing is entered, so write 0 where the car is off. A tab, a semicolon or a line break ends a cell, and a Windows line break counts once. A cell with only spaces is empty. Empty cells after the last number are ignored.
+
+This needs a terminal that marks pastes, as most do. In one that doesn't, a paste is taken for typing.
+
 ## Charging as you did last time
 
 Wherever p works, r proposes to leave the charger as it is. It takes the Car row of the latest earlier night that has any charging, planned or entered by hand, and says which: "Repeats the charging from Wed 14 Jan." You see the usual marks, warnings and bill. Enter accepts it, and Esc keeps your hours.

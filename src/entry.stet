@@ -11,9 +11,16 @@ fn expected(what: Str, typed: Str) -> Mistake { Mistake { message: "\"{typed}\" 
 
 // Splits a list of numbers. A comma can't separate them, since it's the Norwegian decimal mark.
 pub fn words(typed: Str) -> List<Text> {
-  found = typed.replace(";", " ").words().map(word => Text(word))
-  if found.is_empty() { fail Mistake { message: "Type a number, or press Esc." } }
-  found
+  all_cells = cells(typed)
+  last = all_cells.find_last_where(cell => not cell.is_blank())
+    else fail Mistake { message: "Type a number, or press Esc." }
+
+  // It could mean 0 or no change, and skipping it would move every later number.
+  if all_cells[..last].any(cell => cell.is_blank()) {
+    fail Mistake { message: "A cell is empty, so nothing was entered. Fill it in, or press Esc." }
+  }
+
+  all_cells[..=last].flat_map(cell => cell.words().map(word => Text(word)))
 }
 
 // Splits a row or a column into its cells, and keeps those that are empty.
@@ -30,9 +37,11 @@ pub fn with_paste(line: Str, pasted: Str) -> Text {
 }
 
 pub fn prices(typed: Str) -> List<Price> {
+  found = words(typed)
+
   // Norwegians put a space after the thousands, and a wrong guess would move every later price.
-  for part in typed.split_in(ascii_set(";\t")) {
-    pieces = part.split(' ').list()
+  for cell in cells(typed) {
+    pieces = cell.split(' ').list()
     for at in 1..pieces.size {
       if could_be_one_price(pieces[at - 1], pieces[at]) {
         fail Mistake {
@@ -42,7 +51,7 @@ pub fn prices(typed: Str) -> List<Price> {
     }
   }
 
-  words(typed).map(word => price(word))
+  found.map(word => price(word))
 }
 
 fn could_be_one_price(thousands: Str, rest: Str) -> Bool {
@@ -107,6 +116,7 @@ pub fn clock_hour(typed: Str) -> time.Hour {
 expect clock_hour(each("7", "07:00")) == 7
 expect clock_hour(each("24", "7:30")) fails Mistake { .. }
 expect words(" 1,5;2\t3\r\n") == ["1,5", "2", "3"]
+expect words(each("", " ; ;")) fails Mistake { message: "Type a number, or press Esc." }
 expect price("-0,35") == -0.35
 expect price(each("10000", "1.234", "kr", "99999999999999999999999")) fails Mistake { .. }
 expect power(each("-0.1", "100", "1.25")) fails Mistake { .. }

@@ -9,7 +9,10 @@ const lines: List<(Text, Text)> = [
   ),
   ("", ""),
   ("arrows", "Move, or scroll down this page. Home and End go to either end."),
-  ("0–9", "Type a number, then Enter. In the grid, type or paste several to fill hour after hour."),
+  (
+    "0–9",
+    "Type a number, then Enter. In the grid, type or paste several, one for each hour. An empty cell before the last number is refused.",
+  ),
   (
     "Space",
     "Turn an appliance on or off, or repeat the previous hour's number. On Fee steps, make a step your aim, or clear it.",

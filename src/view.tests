@@ -593,6 +593,10 @@ test "Help explains the aim, and can be scrolled to its end" {
   }
 }
 
+test "Help says that a list can't have an empty cell" {
+  expect screen_after(shift_tab).contains("An empty cell before the last number is refused.")
+}
+
 test "Help explains r" {
   var sitting = Sitting()
   expect cells(sitting.press(shift_tab), " r ")
