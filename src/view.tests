@@ -208,6 +208,44 @@ test "a plan can be accepted until its first hour begins, and no later" {
   expect (sitting.app.household == example.family()) == (late > 0ms)
 }
 
+const car_has_left = "The car has left, so the plan wasn't used."
+
+fn press_at(edit sitting: Sitting, day_and_time: Str, keys: Str) -> Text {
+  sitting.now = moment("2026-01-{day_and_time}:00+01:00")
+  sitting.press(keys)
+}
+
+test "a plan or a repeat from before the car left isn't used afterwards" {
+  (asked, keys, entered, hours) = each(
+    ("14T15:00", "p", "15T07:00", "02:7.4 03:7.4 04:7.4"),
+    ("14T15:00", "p", "15T08:00", "02:7.4 03:7.4 04:7.4"),
+    ("15T06:30", "p", "15T07:10", "02:7.4 03:7.4 04:7.4"),
+    ("15T15:00", "]r", "16T08:00", ""),
+  )
+  var sitting = Sitting()
+  expect press_at(edit sitting, asked, keys).contains("use this plan")
+
+  screen = press_at(edit sitting, entered, "\r")
+  expect screen.contains(car_has_left) and not screen.contains("use this plan")
+  expect charging(sitting) == hours and cells(screen, "January fee").starts_with("350.00 kr")
+
+  _ = sitting.press("\r")
+  expect sitting.app.household == example.family()
+}
+
+test "a plan is made again until the car leaves, and one asked for after that can be used" {
+  var sitting = Sitting()
+  _ = press_at(edit sitting, "14T15:00", "p")
+  expect press_at(edit sitting, "15T06:50", "\r")
+    .contains("Another hour has begun, so here's a new plan.")
+
+  _ = sitting.press(escape)
+  _ = press_at(edit sitting, each("15T07:00", "15T08:00"), "p")
+  screen = press_at(edit sitting, "15T09:00", "\r")
+  expect screen.contains("The plan is in the grid.")
+  expect cells(screen, "January fee").starts_with("210.00 kr")
+}
+
 test "a plan doesn't quietly keep the pauses of an appliance that's since been made continuous" {
   var sitting = Sitting()
   _ = sitting.press(right.repeat(9) + "900\rp\r")
