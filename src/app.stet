@@ -7,7 +7,7 @@ import ./higher_aim { Tradeoff }
 import ./home { Appliance, Usage }
 import ./household { Household }
 import ./night { Hour, Night }
-import ./plan_rules { Window, keeps_the_rules, open_hours }
+import ./plan_rules { Window, is_past_departure, keeps_the_rules, open_hours }
 import ./planner
 import ./repeat
 import ./units
@@ -202,6 +202,8 @@ fn App.fill_prices(edit self, prices: [units.Price]) {
 }
 
 pub fn App.propose(edit self, now: Moment) {
+  claim @is_for_the_past() == (@proposal is not none and is_past_departure(@night(), now))
+
   night = @night()
   @page = :grid
   @proposal = none
@@ -223,6 +225,8 @@ pub fn App.propose_repeat(edit self, now: Moment) {
       and repeat.is_repeat(@night(), open_hours(@night(), now), earlier, proposal.plan)
   }
 
+  claim @is_for_the_past() == (@proposal is not none and is_past_departure(@night(), now))
+
   night = @night()
   @page = :grid
   @proposal = none
@@ -239,6 +243,11 @@ pub fn App.propose_repeat(edit self, now: Moment) {
   @proposal = Proposal { plan, window: open_hours(night, now), repeats: earlier.evening }
 }
 
+// Whether the plan on the screen was asked for after the car had left.
+spec fn App.is_for_the_past(self) -> Bool {
+  @proposal is some(proposal) and proposal.window.is_over()
+}
+
 // A plan that was left on the screen may count on an hour that has since begun, or be for a night
 // that's now over.
 pub fn App.accept(edit self, now: Moment) {
@@ -247,6 +256,11 @@ pub fn App.accept(edit self, now: Moment) {
     if calendar.hours_of(old @evening).all(hour => hour.start != start) {
       @household.usage.get(start) == (old @household).usage.get(start)
     }
+  }
+
+  // Once the car has left, a plan from before that is neither stored nor replaced by another.
+  claim if is_past_departure((old self).night(), now) and not (old self).is_for_the_past() {
+    identical(@household, old @household) and @proposal is none
   }
 
   proposal = @proposal.take() else return

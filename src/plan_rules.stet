@@ -6,6 +6,8 @@ import ./night { Hour, Night }
 // time for a night that's over, since that's planned as if it hadn't begun.
 pub data Window { start: Size, end: Size, now: Moment? } where start <= end
 
+pub fn Window.is_over(self) -> Bool { @now is none }
+
 pub fn Window.has_ended(self, hour: Hour) -> Bool { @now is some(now) and hour.start + 1h <= now }
 
 // Returns the hours when the car is plugged in, less those that have begun. A night that's over is
@@ -15,6 +17,7 @@ pub fn open_hours(night: Night, now: Moment) -> Window {
   claim result.end <= night.hours.size
   claim every hour in night.hours[..result.end] { not has_left(night, hour) }
   claim if night.hours.get(result.end) is some(hour) { has_left(night, hour) }
+  claim result.is_over() == is_past_departure(night, now)
 
   // It begins with the first hour that can be used.
   claim every at in 0..result.end {
@@ -38,6 +41,13 @@ pub fn open_hours(night: Night, now: Moment) -> Window {
 
 spec fn has_left(night: Night, hour: Hour) -> Bool {
   night.home.car.stay.departure <= hour.clock < 12
+}
+
+// Whether every hour before the car's departure has ended.
+pub spec fn is_past_departure(night: Night, now: Moment) -> Bool {
+  every at, hour in night.hours {
+    hour.start + 1h <= now or any earlier in 0..=at { has_left(night, night.hours[earlier]) }
+  }
 }
 
 // Whether the car is already charging as the window opens.

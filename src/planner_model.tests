@@ -18,6 +18,7 @@ data World {
   family: Family,
   others: Map<time.Date, Int>,
   now: Moment,
+  is_over: Bool,
   hours: List<WallHour>,
   entered: List<Usage>,
   open: List<Int>,
@@ -38,7 +39,7 @@ fn World.new(take family: Family, now: Moment) -> World {
   entered = model.schedule(family.household, family.evening)
   others = model.peaks_without(family.household, family.evening)
   aims = model.aims(family.household, family.evening)
-  World { family, others, now, hours, entered, open, past, aims }
+  World { family, others, now, is_over, hours, entered, open, past, aims }
 }
 
 fn World.house(self) -> Home { @family.household.home }
@@ -490,7 +491,9 @@ test "r copies the last charging whenever that keeps the rules, and changes noth
   for round in 0..10 {
     base = if round == 0 { drawn.aiming_family(seed) } else { tiny_world(edit rng).family }
     family = with_other_charging(base, edit rng)
-    expect_a_repeat(World(family, some_time(edit rng, family.evening)), wait: 30m * rng.below(4))
+    world = World(family, some_time(edit rng, family.evening))
+    expect_a_repeat(world, wait: 30m * rng.below(4))
+    expect_a_repeat(world, wait: 1h * rng.below(30))
   }
 }
 
@@ -503,6 +506,13 @@ fn expect_a_repeat(world: World, wait: Duration) {
 
   later = World(world.family, world.now + wait)
   app.accept(later.now)
+  is_too_late = later.is_over and not world.is_over
+  expect (app.message == "The car has left, so the plan wasn't used.") == is_too_late
+  if is_too_late {
+    expect app.household == world.family.household and app.proposal is none
+    return
+  }
+
   if not app.message.starts_with("The plan is in the grid.") {
     expect later.open != world.open or later.past != world.past
     return expect_shown(app, later)
