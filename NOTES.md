@@ -18,6 +18,7 @@ None.
 12. Repeating never changes the earlier night, or tonight's other rows.
 13. A fee step never goes without my being told.
 14. Each number that I paste goes whole into its own hour, or nothing is entered.
+15. A plan that was proposed before the car left is never stored afterwards.
 
 ## Other rules
 - A grid runs from noon to noon in Norwegian time, in whole hours, and has 23 or 25 when the clocks change. The program opens the one that ends with the next departure.
@@ -45,7 +46,8 @@ None.
 - r proposes a repeat: the Car row of the latest earlier night that has any charging, even if that's all in hours when the car isn't plugged in. It fills the hours that p would plan, by the clock, and treats the others as p does. Nothing is trimmed or moved, and prices and the aim play no part.
 - If tonight has 02:00 twice, a repeat gives both the same power. If the earlier night had it twice, the second counts, and if it had none, its 01:00 does.
 - A repeat is never adjusted to fit. It's refused if it asks the charger for a power that it can't give now, if the fuse would be overloaded in an hour that hasn't ended, if it would pause a continuous car, or if it leaves the car shorter than p could, whatever the prices. The screen gives the first of those reasons that applies.
-- A repeat names its night in place of "Proposed plan from …", so it isn't compared with the entered hours, nor with one step higher. With no hour left to fill, the screen says that, as it does for p. Like p's plan, it can be accepted until its first hour begins, and after that Enter shows a fresh one.
+- A repeat names its night in place of "Proposed plan from …", so it isn't compared with the entered hours, nor with one step higher. With no hour left to fill, the screen says that, as it does for p.
+- A plan or a repeat can be accepted until its first hour begins, and after that Enter shows a fresh one. From the car's departure on, Enter drops one from before it, shows no fresh one, and says that the car has left. One that's asked for when the night is over can be accepted.
 - A crowded screen may cut a warning's list of hours short, and then the bill's last lines. At 80 by 24, it takes eight or more warnings to push off the line about a lost aim. The printed sheet has all the hours, and that line.
 - A night that hasn't been changed has the latest earlier night's other use, water heater and dishwasher, and no charging. When the clocks change, each run keeps its length, so it may end an hour earlier or later. With no earlier night, other use is 1 kW.
 - A higher step never has a lower fee. Setting one fee moves any other that would be out of order, and the screen says what those were.

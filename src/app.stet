@@ -266,7 +266,10 @@ pub fn App.accept(edit self, now: Moment) {
   proposal = @proposal.take() else return
   night = @night()
   window = open_hours(night, now)
-  if window.start == proposal.window.start and keeps_the_rules(night, window, proposal.plan) {
+  if window.is_over() and not proposal.window.is_over() {
+    @message = "The car has left, so the plan wasn't used."
+  } else if window.start == proposal.window.start
+      and keeps_the_rules(night, window, proposal.plan) {
     @household.set_schedule(@evening, proposal.plan)
     @message = "The plan is in the grid. Press q to print its timer settings."
   } else {

@@ -305,7 +305,7 @@ test "a plan that passed over an overload can be accepted until its first hour b
   (now, message) = each(
     ("14T17:00", "The plan is in the grid."),
     ("14T17:01", "here's a new plan"),
-    ("15T08:00", "No plan: the fuse is overloaded at 13:00"),
+    ("15T08:00", car_has_left),
   )
   sitting.now = moment("2026-01-{now}:00+01:00")
   expect sitting.press("\r").contains(message)
