@@ -8,6 +8,7 @@ import server/scenarios {
 }
 import ./helpers
 import ./home { Usage }
+import ./sitting { down, escape, right }
 import ./units { Price }
 
 fn on_machine(scene: fn()) { scenarios.run(main, autostart: false, scene) }
@@ -85,7 +86,6 @@ fn shows_ceiling(program: HostProcess, evening: Str, morning: Str) {
 
 test "the aim and the margin set each night's ceiling, and outlast a restart" with scenarios {
   on_machine(() => {
-    down = "\x1b[B"
     program = start("--night 2027-01-29")
     program.type_text("\t{down.repeat(2)}4.61\r{down.repeat(3)}4.38\r{down.repeat(2)}4.22\r")
     program.type_text("\t\t{down} \t\t")
@@ -130,6 +130,51 @@ test "a second copy doesn't overwrite the first one's entries, and says so" with
 
     press(second, "\x1b\x1b[C222\rq", "")
     expect second.wait_for_exit(10s) == 0 and saved_prices() == [111, 222]
+  })
+}
+
+// Returns what was printed after the screen was put away.
+fn printed_by(program: HostProcess) -> Text {
+  output = program.terminal_output().replace("\r", "")
+  output.cut_text("\x1b[?1049l").1 else ""
+}
+
+test "q in a copy that was left open reads the file again, and prints nothing" with scenarios {
+  on_machine(() => {
+    first = start()
+    first.type_text("{down}{down} ")
+    _ = tasks.sleep(1s)
+    second = start()
+    second.type_text("{down}{down} {right}{right} q")
+    expect second.wait_for_exit(10s) == 0
+    left_by_second = read_file("underpeak.json")
+
+    press(first, "q", "The file was changed elsewhere")
+    expect not screen(first).contains("gone") and printed_by(first) == ""
+
+    press(first, escape, "Car          ·    ·   7.4   ·")
+    first.type_text("q")
+    expect first.wait_for_exit(10s) == 0
+    expect printed_by(first).contains("19:00  on at 7.4 kW")
+    expect not printed_by(first).contains("17:00  on")
+    expect read_file("underpeak.json") == left_by_second
+  })
+}
+
+const unchecked = "couldn't check them against the file"
+
+test "if the file can't be read, q prints the timers and says that they're unchecked"
+    with scenarios {
+  on_machine(() => {
+    program = start()
+    program.type_text("{down}{down} ")
+    _ = tasks.sleep(1s)
+    write_file("underpeak.json", "half edited")
+    program.type_text("q")
+    expect program.wait_for_exit(10s) == 0
+    expect printed_by(program).contains("17:00  on at 7.4 kW")
+    expect printed_by(program).contains(unchecked)
+    expect read_file("underpeak.json") == "half edited"
   })
 }
 
