@@ -8,7 +8,7 @@ import server/scenarios {
 }
 import ./helpers
 import ./home { Usage }
-import ./sitting { down, escape, right }
+import ./sitting { down, escape, home_key, right }
 import ./units { Price }
 
 fn on_machine(scene: fn()) { scenarios.run(main, autostart: false, scene) }
@@ -31,9 +31,11 @@ fn start(arguments: Str = "--night 2027-01-08") -> HostProcess {
   program
 }
 
-fn saved_prices() -> List<Price> {
-  json.decode_saved<Household>(read_file("underpeak.json") else return []).prices.values()
+fn saved_household() -> Household {
+  json.decode_saved<Household>(read_file("underpeak.json") else return Household.new())
 }
+
+fn saved_prices() -> List<Price> { saved_household().prices.values() }
 
 test "entries are there in the next run, however the program ended" with scenarios {
   way = each("q", "Ctrl-C", "SIGTERM", "SIGHUP", "SIGKILL")
@@ -319,6 +321,96 @@ test "whatever others do to the file, an entry is saved or its loss is announced
       if is_dropped { program.type_text("\x1b") }
       unsaved.clear()
       _ = tasks.sleep(1s)
+    }
+  })
+}
+
+// An open copy and its file, as they should be. `file` is what's there when it isn't damaged.
+data Copies { shown: Household, last_read: Household, file: Household, is_damaged: Bool = false }
+
+const first_hour = helpers.moment("2027-01-08T12:00:00+01:00")
+
+// Both copies enter the same prices in the same order, so they sometimes agree.
+fn add_price(edit household: Household) {
+  household.prices[first_hour + 1h * household.prices.size] = 50
+}
+
+fn Copies.enter(edit self, program: HostProcess) {
+  program.type_text("{home_key}{right.repeat(@shown.prices.size)}50\r")
+  add_price(edit @shown)
+}
+
+fn Copies.is_in_conflict(self) -> Bool {
+  not @is_damaged and @file != @last_read and @file != @shown
+}
+
+fn Copies.expect_a_reload(edit self, program: HostProcess) {
+  press(program, "", "The file was changed elsewhere")
+  expect screen(program).contains("are gone") == (@shown.prices.size > @file.prices.size)
+  expect printed_by(program) == ""
+
+  program.type_text(escape)
+  _ = tasks.sleep(1s)
+  self = Copies { shown: @file, last_read: @file, file: @file }
+}
+
+type Turn = enter | enter_elsewhere | move_car_elsewhere | damage | repair
+type Turns = List<Turn> where it.size <= 6
+
+test "whatever others do to the file, q prints its timers, reads it again or says that it can't" (
+  turns: Turns,
+  ends_with_an_entry: Bool,
+) with scenarios {
+  on_machine(() => {
+    var copies = Copies {
+      shown: Household.new(),
+      last_read: Household.new(),
+      file: Household.new(),
+    }
+
+    program = start()
+    for index, turn in turns {
+      match turn {
+        :enter => copies.enter(program)
+        :enter_elsewhere => add_price(edit copies.file)
+        :move_car_elsewhere => copies.file.usage[first_hour + 1h * index] = Usage { car: 2 }
+        :damage | :repair => {}
+      }
+
+      if turn is not :enter {
+        copies.is_damaged = turn is :damage
+        contents = if copies.is_damaged {
+          Text("half edited")
+        } else {
+          storage.file_text(copies.file)
+        }
+
+        write_file("underpeak.json", contents)
+      }
+
+      _ = tasks.sleep(1s)
+      if copies.is_damaged or copies.shown == copies.last_read { continue }
+      if copies.is_in_conflict() { copies.expect_a_reload(program) }
+      copies = Copies { shown: copies.shown, last_read: copies.shown, file: copies.shown }
+    }
+
+    if ends_with_an_entry { copies.enter(program) }
+    program.type_text("q")
+    if copies.is_in_conflict() {
+      copies.expect_a_reload(program)
+      program.type_text("q")
+    }
+
+    is_unsaved = copies.is_damaged and copies.shown != copies.last_read
+    expect program.wait_for_exit(10s) == if is_unsaved { 1 } else { 0 }
+    printed = printed_by(program)
+    expect printed.contains(timers.sheet(copies.shown.night(helpers.evening("2027-01-08"))))
+    expect printed.contains(unchecked) == copies.is_damaged
+    expect printed.contains(storage.file_text(copies.shown)) == is_unsaved
+    if copies.is_damaged {
+      expect read_file("underpeak.json") == "half edited"
+    } else {
+      expect saved_household() == copies.shown
     }
   })
 }
