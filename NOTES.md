@@ -19,6 +19,7 @@ None.
 13. A fee step never goes without my being told.
 14. Each number that I paste goes whole into its own hour, or nothing is entered.
 15. A plan that was proposed before the car left is never stored afterwards.
+16. q never prints timers that another copy has replaced without telling me.
 
 ## Other rules
 - A grid runs from noon to noon in Norwegian time, in whole hours, and has 23 or 25 when the clocks change. The program opens the one that ends with the next departure.
@@ -52,7 +53,10 @@ None.
 - A night that hasn't been changed has the latest earlier night's other use, water heater and dishwasher, and no charging. When the clocks change, each run keeps its length, so it may end an hour earlier or later. With no earlier night, other use is 1 kW.
 - A higher step never has a lower fee. Setting one fee moves any other that would be out of order, and the screen says what those were.
 - Delete removes a fee step other than the first, and the screen says which, what its fee was, and whether the aim went too. On Fee steps, Backspace only works while typing.
-- If another copy has changed the file, it's read again, and the user is asked to repeat the changes that hadn't been saved. Entries that can't be saved at the end are printed.
+- If another copy has changed the file, it's read again at the next save or at q, and the screen says so. That q prints nothing, and the program stays open. A file that's been removed doesn't count as changed.
+- The screen then only says that changes are gone if a number was being typed, or if the file lacks a change that hadn't been saved. That goes by each price, peak and hour of use, and by Home and Fee steps as wholes.
+- If the file is there but can't be read, q prints the grid's timers, and says that it couldn't check them against the file.
+- Entries that can't be saved at the end are printed, and the exit code is 1. The timers are then left out, unless the file couldn't be read.
 - After a save fails, the screen says so until one works, even if the change is undone.
 - Ctrl-C saves, but prints no timers.
 - Every paste is added at the end of the typing line, as numbers of its own, wherever the line's cursor is. If it ends with a line break, a tab or a semicolon, what's typed next starts a new number. Otherwise typing goes on in its last one.

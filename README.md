@@ -23,6 +23,8 @@ A full-screen terminal program for a Norwegian household. It weighs cheap hours 
 
 Tab goes through the pages, and Help explains the keys. A new file starts with made-up settings and fees, so fill in Home, Fee steps and this month's Peaks first. Every night that you've changed or planned counts toward the fee, and Peaks shows what each day has from those grids. Enter a day's peak only once the day is over, since it replaces the other nights' hours for that day. In the Grid, type or paste the prices, and switch appliances with Space. Then p proposes a plan, Enter accepts it, and q prints the timers. The screen suits 80 by 24 or more.
 
+If another copy has changed the file, q prints nothing. It reads the file again and says so, and the next q prints the new timers. If the file can't be read, q prints the grid's timers, and says that it couldn't check them.
+
 ## Pasting a list
 
 Paste a row or a column into the prices, Other use or Car, and Enter fills hour after hour from the cursor. Each paste is added at the end of the typing line, so a list may come in several.
@@ -104,6 +106,6 @@ The drawn nights are from any year, have other nights before and after them, and
 - What one step higher would save and cost, on drawn nights, against setting that aim and planning again.
 - That prices and fees are read as they're meant or else refused, and that an entry changes no other field without saying so, on drawn input.
 - The other warnings, the keys and the other pages, by examples and random keys.
-- Saving, including crashes, a power cut, a full or failing disk and several copies at once.
+- Saving, including crashes, a power cut, a full or failing disk and several copies at once, and that q checks the file before it prints.
 
 An ordinary night is planned in about 30 ms. The hardest that we found took 22 s, during which the screen waits: 250 kWh over 24 hours, with 12 movable hours for each other appliance. With an aim, p works out up to four plans, and such a night has taken about 40 s. r takes about half a second on such a night if the car would be short, and is otherwise immediate.

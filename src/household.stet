@@ -168,3 +168,25 @@ pub fn Household.set_schedule(edit self, evening: Evening, schedule: [Usage]) {
 
   for position, hour in calendar.hours_of(evening) { @usage[hour.start] = schedule[position] }
 }
+
+// Whether an entry that has been made, changed or cleared is different in `other`. The home and the
+// tariff each count as one entry.
+pub fn Household.has_change_not_in(self, other: Household, since: Household) -> Bool {
+  Household { home, tariff, peaks, prices, usage } = self
+  (home != since.home and home != other.home)
+    or (tariff != since.tariff and tariff != other.tariff)
+    or differs_from_both(peaks, since.peaks, other.peaks)
+    or differs_from_both(prices, since.prices, other.prices)
+    or differs_from_both(usage, since.usage, other.usage)
+}
+
+// Whether there's a key at which `entries` agrees with neither of the others.
+fn differs_from_both<K: Key + Copy, V: Equal + Copy>(
+  entries: Map<K, V>,
+  first: Map<K, V>,
+  second: Map<K, V>,
+) -> Bool {
+  (entries.keys() + first.keys()).any(
+    key => entries.get(key) != first.get(key) and entries.get(key) != second.get(key)
+  )
+}

@@ -35,11 +35,15 @@ const save_interval = 250ms
 
 type Failure { message: LogLine }
 
+// The file has been read again, and the user has yet to see that.
+data Reload { has_lost_changes: Bool }
+
 type State {
   app: App,
   saved: Saved?,  // This is none for the example, which has no file.
   save_error: Text? = none,
-  was_reloaded: Bool = false,
+  check_error: Text? = none,  // Why q couldn't read the file.
+  reloaded: Reload? = none,
 }
 
 fn open(options: Options, path: Path) -> State {
@@ -89,22 +93,51 @@ fn State.autosave(edit self, path: Path) {
   }
 
   if @save_error is some(error) { ui.text(error, style: palette.for_level(:danger)) }
-  if @was_reloaded {
+  if @reloaded is some(reload) {
     ui.dialog("reloaded", "The file was changed elsewhere", () => {
       ui.text("It has been read again.")
-      ui.text("Your changes that hadn't been saved are gone.")
-      ui.text("Please enter them once more.")
-      if ui.is_pressed(:escape, help: "go on") { @was_reloaded = false }
+      if reload.has_lost_changes {
+        ui.text("Your changes that hadn't been saved are gone.")
+        ui.text("Please enter them once more.")
+      }
+
+      if ui.is_pressed(:escape, help: "go on") { @reloaded = none }
       ui.key_help()
     })
   }
 }
 
 fn State.reload(edit self, found: Household) {
+  has_lost_changes =
+    @app.draft is not none or (@saved is some(saved) and saved.would_lose(@app.household, found))
   self = State {
     app: App.new(found, @app.evening),
     saved: Saved { household: found },
-    was_reloaded: true,
+    reloaded: Reload { has_lost_changes },
+  }
+}
+
+// Closes the screen, unless another copy has changed the file. Then it's read again.
+fn State.quit(edit self, path: Path) {
+  @save(path) catch _ {}  // The check finds a conflict, and `interact` reports any other failure.
+  if @saved is some(saved) {
+    saved.check(path, @app.household) catch e {
+      match e {
+        ChangedElsewhere(other) => return @reload(other.found)
+        else => @check_error = "{e}"
+      }
+    }
+  }
+
+  ui.quit()
+}
+
+fn State.print_timers(self) {
+  Console.print(timers.sheet(@app.night()))
+  if @check_error is some(error) {
+    Console.print(
+      "\nThese are the grid's timers, but underpeak couldn't check them against the file:\n{error}"
+    )
   }
 }
 
@@ -113,7 +146,7 @@ fn run_on_screen(edit state: State, path: Path) -> ui.Ending {
   options = ui.Options { uses_mouse: false, uses_alt: false }
   (ending, received) = terminal.full_screen(time_to_stop, screen => with ScreenIo = screen.io() {
     ui.run(edit state, options, (edit draft, edit provider) => with ui.View = edit provider {
-      view.show(edit draft.app, Clock.now())
+      if view.show(edit draft.app, Clock.now()) { draft.quit(path) }
       draft.autosave(path)
     })
   })
@@ -130,7 +163,7 @@ fn run(options: Options) -> u8 {
     return 130  // This is how a shell reports Ctrl-C.
   }
 
-  Console.print(timers.sheet(state.app.night()))
+  state.print_timers()
   0
 }
 
@@ -141,7 +174,12 @@ fn interact(edit state: State, path: Path) -> ui.Ending {
     fail Failure { message: "can't use the terminal: {e}" }
   }
 
-  state.save_or_print(path)
+  state.save_or_print(path) catch failure {
+    // A file that can't be read can't be saved either, but q still prints the timers.
+    if state.check_error is not none { state.print_timers() }
+    fail failure
+  }
+
   ending
 }
 

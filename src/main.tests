@@ -325,6 +325,31 @@ test "whatever others do to the file, an entry is saved or its loss is announced
   })
 }
 
+test "q finds another copy's change even on a full disk, and says whether mine are gone"
+    with scenarios {
+  is_undone = each(false, true)
+  on_machine(() => {
+    program = start()
+    main_host().edit_disk(disk => disk.free_bytes = 0)
+    press(program, "111\r", "Not saved")
+    if is_undone { press(program, "\x1b[D\x7f", "no price yet: all hours") }
+
+    write_file("underpeak.json", storage.file_text(crowded_household()))
+    press(program, "q", "The file was changed elsewhere")
+    expect screen(program).contains("are gone") == not is_undone
+  })
+}
+
+test "a number that's being typed when the file is read again is said to be gone" with scenarios {
+  on_machine(() => {
+    program = start()
+    var elsewhere = crowded_household()
+    add_price(edit elsewhere)
+    write_file("underpeak.json", storage.file_text(elsewhere))
+    press(program, "{home_key}50\r7", "are gone")
+  })
+}
+
 // An open copy and its file, as they should be. `file` is what's there when it isn't damaged.
 data Copies { shown: Household, last_read: Household, file: Household, is_damaged: Bool = false }
 

@@ -31,7 +31,9 @@ pub fn Sitting.of(family: Family, size: (Int, Int)) -> Sitting {
 }
 
 pub fn Sitting.frame(edit self) -> tui.Frame {
-  @session.render((edit provider) => with ui.View = edit provider { view.show(edit @app, @now) })
+  @session.render((edit provider) => with ui.View = edit provider {
+    if view.show(edit @app, @now) { ui.quit() }
+  })
 }
 
 // Returns the text on the screen after these keys are typed.

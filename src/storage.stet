@@ -26,15 +26,29 @@ pub fn Saved.surely_has(self, household: Household) -> Bool {
   @unconfirmed is none and @household == household
 }
 
+// Whether the file was written by something else, and differs from what this copy has now.
+fn Saved.is_from_elsewhere(self, found: Household, current: Household) -> Bool {
+  found != @household and found != current and @unconfirmed != found
+}
+
+// Fails if something else has changed the file, or if it's there but can't be read.
+pub fn Saved.check(self, path: Path, current: Household) {
+  found = load(path) else return
+  if @is_from_elsewhere(found, current) { fail ChangedElsewhere { found } }
+}
+
+// Whether any change that may not have been saved is missing from what was found in the file.
+pub fn Saved.would_lose(self, current: Household, found: Household) -> Bool {
+  current.has_change_not_in(found, since: @household)
+    or (@unconfirmed is some(sent) and current.has_change_not_in(found, since: sent))
+}
+
 // Saves the household, unless something else has changed the file.
 pub fn Saved.update(edit self, path: Path, changed: Household) {
   io.update(path, wait: 2s, contents => {
     if contents is some(bytes) {
       found = json.decode_saved<Household>(bytes)
-      if found != @household and found != changed and @unconfirmed != found {
-        fail ChangedElsewhere { found }
-      }
-
+      if @is_from_elsewhere(found, changed) { fail ChangedElsewhere { found } }
       @household = found
     }
 

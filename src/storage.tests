@@ -1,6 +1,7 @@
 import sim
 import system { FakeDisk }
 import tasks
+import ./example
 import ./helpers { evening, moment }
 import ./home
 
@@ -68,6 +69,40 @@ test "of two copies that save at once, one wins and the other is told" {
   }))
 
   expect winners.all(fuse => load("home.json")?.home.fuse == fuse)
+}
+
+// Each of these makes, changes or clears a different entry of the example's.
+fn with_change(take household: Household, change: Int) -> Household {
+  hour = moment("2026-01-14T17:00:00+01:00")
+  match change {
+    0 => household.home.fuse = 9
+    1 => household.tariff.aim = 2
+    2 => household.peaks[evening("2026-01-20")] = 4
+    3 => _ = household.peaks.swap_remove(evening("2026-01-01"))
+    4 => household.prices[hour] = 1
+    5 => _ = household.prices.swap_remove(hour + 1h)
+    else => household.usage[hour].car = 2
+  }
+
+  household
+}
+
+test "a change is only lost if the other copy hasn't made it too" {
+  (mine, theirs) = (each(0..7), each(0..7))
+  saved = Saved { household: example.family() }
+  current = with_change(example.family(), mine)
+  found = with_change(example.family(), theirs)
+  expect saved.would_lose(current, found) == (mine != theirs)
+  expect not saved.would_lose(current, with_change(found, mine))
+  expect not saved.would_lose(example.family(), found)
+}
+
+test "undoing a change whose save failed is only lost if that save got through" {
+  undone = each(1..7)
+  saved = Saved { household: example.family(), unconfirmed: with_change(example.family(), undone) }
+  found = with_change(example.family(), 0)
+  expect not saved.would_lose(example.family(), found)
+  expect saved.would_lose(example.family(), with_change(found, undone))
 }
 
 test "a file that breaks a rule is neither read nor overwritten" {

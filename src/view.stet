@@ -8,7 +8,8 @@ import ./grid_page
 import ./help_page
 import ./palette
 
-pub fn show(edit app: App, now: Moment) {
+// Returns true when the user asks to print the timers and quit.
+pub fn show(edit app: App, now: Moment) -> Bool {
   // A message stays until the next key.
   ui.intercept_keys(_ => {
     app.message.clear()
@@ -30,9 +31,18 @@ pub fn show(edit app: App, now: Moment) {
     ui.label(hint(app), style: palette.accent)
   }
 
-  if app.draft is not none { return show_draft(edit app) }
-  if app.proposal is none { handle_keys(edit app, now) } else { handle_proposal(edit app, now) }
+  if app.draft is not none {
+    show_draft(edit app)
+    return false
+  }
+
+  has_proposal = app.proposal is not none
+  if has_proposal { handle_proposal(edit app, now) } else { handle_keys(edit app, now) }
+
+  // There's no q beside a proposal, since it wouldn't be clear whose timers it printed.
+  wants_to_quit = not has_proposal and ui.is_pressed(:char('q'), help: "print and quit")
   ui.key_help()
+  wants_to_quit
 }
 
 fn show_heading(app: App) {
@@ -55,7 +65,6 @@ fn hint(app: App) -> Text {
   if app.page is :grid { grid_page.hint(app) } else { "" }
 }
 
-// There's no q here, since it wouldn't be clear whose timers it printed.
 fn handle_proposal(edit app: App, now: Moment) {
   if ui.is_pressed(:enter, help: "use this plan") { app.accept(now) }
   if ui.is_pressed(:escape, help: "keep my hours") { app.discard() }
@@ -69,7 +78,6 @@ fn handle_keys(edit app: App, now: Moment) {
   if ui.is_pressed(:tab, mods: :shift) { app.turn_page(-1) }
   if ui.is_pressed(:char('p'), help: "plan") { app.propose(now) }
   if ui.is_pressed(:char('r'), help: "as before") { app.propose_repeat(now) }
-  if ui.is_pressed(:char('q'), help: "print and quit") { ui.quit() }
 }
 
 fn handle_changes(edit app: App) {
