@@ -76,6 +76,7 @@ With no aim, a plan only thinks of tonight, and may use room that a later night 
 - p only refuses for a missing price if one of those hours has none. It only refuses for an overloaded hour if no plan could pass the checks below, and never for an hour that has ended, unless the night is over. Its other refusal, that the fuse has no room for the other appliances, is only tested.
 - In each hour that it fills, a proposed repeat gives the car just the power that the earlier night had at that time. It leaves tonight's other rows alone. Finding the latest night with any charging is only tested.
 - Proposing a repeat changes no entry, and accepting any plan changes no stored use outside tonight's hours.
+- Once the car has left, accepting a plan or a repeat from before that changes no entry, and proposes no other.
 - Each appliance's timers run just what the grid has, and leave nothing on.
 
 *The file*
@@ -84,7 +85,7 @@ With no aim, a plan only thinks of tonight, and may use room that a later night 
 The proofs say nothing of a call that panics or never ends. They also rely on these jobs, which are only tested:
 - **The calendar:** which hours make up a night or a day, what the clock shows in them, and that no two nights share one.
 - **Your entries:** reading what you type or paste, which keys store a night, what an unchanged night inherits, and looking up your aim for each month.
-- **Accepting a plan:** that Enter stores just what was shown, and turns down a plan that has gone stale.
+- **Accepting a plan:** that Enter stores just what was shown, goes by the time when it's pressed, and turns down a plan whose first hour has begun. Also that the night can't be changed while a plan is shown.
 - **The screen and the sheet:** showing the right night, its fee, marks and ceiling, saying that an aim is lost, naming hours, nights and appliances, writing out the timers, and that it all fits and is printed.
 
 **Checked on every call**
@@ -105,6 +106,8 @@ The drawn nights are from any year, have other nights before and after them, and
 - The energy bill, the grid's totals, Step up at, the △, STEP and FUSE marks, the days on Peaks, and the sheet's times, on drawn nights. The clock is compared on every night of 30 years.
 - What one step higher would save and cost, on drawn nights, against setting that aim and planning again.
 - That prices and fees are read as they're meant or else refused, and that an entry changes no other field without saying so, on drawn input.
+- That each number of a list gets its own hour, however it's split between pastes and typing, and that an empty cell before the last refuses it, on drawn lists.
+- That only Delete removes a fee step, and the screen says which, on drawn keys.
 - The other warnings, the keys and the other pages, by examples and random keys.
 - Saving, including crashes, a power cut, a full or failing disk and several copies at once, and that q checks the file before it prints.
 
