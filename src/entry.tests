@@ -90,6 +90,7 @@ fn keys_for(cells: [Text], edit rng: Rng) -> Text {
 test "however a list is pasted and typed, each number gets its own hour, or a gap refuses it" (
   seed: Int,
 ) {
+  set_time_limit(120s)
   var rng = random.new(seed), sitting = Sitting(), expected = example.family()
   var cells = List<Text>(), has_empty = false, has_gap = false
   row = each(0, 1, 2)

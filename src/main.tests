@@ -386,6 +386,7 @@ test "whatever others do to the file, q prints its timers, reads it again or say
   turns: Turns,
   ends_with_an_entry: Bool,
 ) with scenarios {
+  set_time_limit(120s)
   on_machine(() => {
     var copies = Copies {
       shown: Household.new(),

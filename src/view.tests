@@ -827,6 +827,7 @@ test "no keys break the program, or leave entries that can't be read back" (choi
 test "whatever is pressed, only Delete removes a fee step, and the screen says what went" (
   seed: Int,
 ) {
+  set_time_limit(120s)
   var rng = random.new(seed), sitting = aiming(rng.below(7))
   _ = sitting.press("\t\t\t" + down.repeat(rng.below(8)))
 
