@@ -1,9 +1,5 @@
 # Notes
 
-## Open questions
-- Should the cursor go on into the next night? It stops on 11:00 even when that's just been filled, so a second list after Enter replaces 11:00 and lands an hour early, though the message gives its hours. The ticket says to leave all else, so rule 14 counts a list's hours from the cursor.
-- Should Tab end a number while typing? It's ignored, so in a terminal that doesn't mark pastes, a pasted row's numbers run together. Such a paste can't be told from typing, so rule 14 doesn't cover it.
-
 ## Rules that must always hold
 1. Each day gives at most one peak to my monthly fee, however many nights touch it, and no higher one that counts is overlooked. The fee is the step for the average of the three highest.
 2. A proposed plan never takes more than my main fuse allows in an hour that hasn't ended.

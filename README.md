@@ -50,6 +50,11 @@ With no aim, a plan only thinks of tonight, and may use room that a later night 
 - **A plan** from p charges the car as fully as with no aim. Then it keeps the aim of each month that the night touches, and if no such plan can, you get the plan that no aim gives. Then its worst hour passes the ceiling by as little as possible, counting the hours in which it puts the car or an appliance that it may move. Then it takes the cheapest energy. The fee isn't weighed, since you've accepted that step.
 - **Is it the right aim?** That plan is compared with the one for the next step up, over the mornings that are left in the month: "One step higher would save 50.61 kr in 17 such nights, and cost 140.00 kr." That's left out if there's no higher step or no saving.
 
+## Limits
+
+- Tab and Down are ignored while you type, so 92, Tab, 81 enters 9281.
+- The cursor stops on 11:00, so the next entry replaces that hour.
+
 ## How sure it is
 
 **Proved**
