@@ -180,6 +180,22 @@ test "if the file can't be read, q prints the timers and says that they're unche
   })
 }
 
+test "if the file has been removed, q just prints the timers, and doesn't write it again"
+    with scenarios {
+  on_machine(() => {
+    program = start()
+    program.type_text("{down}{down} ")
+    _ = tasks.sleep(1s)
+    sheet = timers.sheet(saved_household().night(helpers.evening("2027-01-08")))
+    main_host().edit_disk(disk => _ = disk.files.swap_remove("underpeak.json"))
+
+    program.type_text("q")
+    expect program.wait_for_exit(10s) == 0
+    expect sheet.contains("17:00  on at 7.4 kW") and printed_by(program).trim() == sheet
+    expect read_file("underpeak.json") is none
+  })
+}
+
 test "of three copies that change the file at once, each is either saved or told" with scenarios {
   on_machine(() => {
     copies = [start(), start(), start()]

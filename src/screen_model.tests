@@ -6,7 +6,7 @@ import ./drawn { Family }
 import ./home { Usage }
 import ./household { Household }
 import ./model { WallHour }
-import ./sitting { Sitting }
+import ./sitting { Sitting, says }
 import ./tariff
 import ./timers
 import ./units { Kroner, Kw, MeteredKw }
@@ -87,11 +87,6 @@ fn Case.spans(self, is_marked: [Bool]) -> Text {
 fn screen_of(family: Family, size: (Int, Int) = whole_grid) -> Text {
   var sitting = Sitting.of(family, size)
   sitting.press("")
-}
-
-// Whether the screen has these words, even if they run over several lines.
-fn says(screen: Str, words: Str) -> Bool {
-  screen.words().list().join("").contains(words.replace(" ", ""))
 }
 
 test "Step up at is the lowest total that raises the fee" (seed: Int) {

@@ -41,3 +41,8 @@ pub fn Sitting.press(edit self, keys: Str) -> Text {
   @session.send_keys(keys, uses_alt: false)
   @frame().text()
 }
+
+// Whether the screen has these words, even if they run over several lines.
+pub fn says(screen: Str, words: Str) -> Bool {
+  screen.words().list().join("").contains(words.replace(" ", ""))
+}

@@ -10,7 +10,8 @@ import ./storage
 import ./timers
 import ./helpers { at, evening, moment }
 import ./sitting {
-  Sitting, backspace, delete, down, end_key, escape, home_key, left, pasted, right, shift_tab, up,
+  Sitting, backspace, delete, down, end_key, escape, home_key, left, pasted, right, says, shift_tab,
+  up,
 }
 import ./units
 import ./bill
@@ -137,6 +138,17 @@ test "a mistake changes nothing, and can be corrected or dropped" {
   expect sitting.app.household == before
 }
 
+test "a number is refused for what's only on or off, or yes or no" {
+  var sitting = Sitting()
+  expect press_at(edit sitting, "14T15:00", down.repeat(3) + "2\r")
+    .contains("This appliance is only on or off. Press Esc, and then Space.")
+
+  _ = sitting.press(escape)
+  expect sitting.press("\t\t" + down.repeat(5) + "1\r")
+    .contains("Continuous is yes or no. Press Esc, and then Space.")
+  expect sitting.app.household == example.family()
+}
+
 test "Space switches an appliance, and Delete clears a cell" {
   expect cells(screen_after(down + down + " "), "Car").starts_with("7.4")
   expect cells(screen_after(down + down + "  "), "Car").starts_with("·")
@@ -148,6 +160,12 @@ test "a cheap hour says what it would do to the fee before it's used" {
   screen = screen_after(down + down + right.repeat(9) + "0 0 0\r" + left + left)
   expect screen.contains("Car at Thu 03:00: would take 7.4 kWh for 4.66 kr, plus 140.00 kr in fee.")
   expect screen.contains("The car is 22.0 kWh short at 07:00")
+}
+
+test "an hour says if the car would overload the fuse there" {
+  var sitting = Sitting()
+  expect press_at(edit sitting, "14T15:00", "\t\t{down.repeat(10)}11\r\t\t\t{down}{down}")
+    .contains("Car at Wed 17:00: would take 7.4 kWh for 15.84 kr, and overload the fuse.")
 }
 
 test "hours whose other use raises the fee aren't said to leave it alone" {
@@ -187,6 +205,13 @@ test "a plan is only shown until it's accepted" {
 
   expect cells(sitting.press("p\r"), "Car") == cells(screen, "Car")
   expect sitting.app.night().charged() == 22 and sitting.app.proposal is none
+}
+
+test "a plan says if it costs more than the hours that were entered" {
+  var sitting = Sitting()
+  screen = press_at(edit sitting, "14T15:00", down + down + right.repeat(9) + "0 0 0\rp")
+  expect cells(screen, "This night").starts_with("84.53 kr")
+  expect screen.contains("Proposed plan from 17:00: 16.14 kr more than the hours you entered.")
 }
 
 test "a plan that has gone stale is made again, and states its shortfall" {
@@ -260,6 +285,15 @@ test "the screen says why there's no plan" {
   expect screen.contains("No plan: the fuse is overloaded at 17:00") and screen.contains("FUSE")
 }
 
+test "there's no plan if the other appliances don't fit under the fuse" {
+  var sitting = Sitting()
+  screen = press_at(edit sitting, "14T15:00", "\t\t{down.repeat(6)}3.5\r{down.repeat(3)}4\rp")
+  expect says(
+    screen,
+    "No plan: the fuse has no room for the other appliances' hours, even without the car.",
+  )
+}
+
 // Enters 15 kW of other use in one of the example's hours, leaves the cursor there, and sets
 // the time.
 fn overloaded(clock: time.Hour, now: Str) -> Sitting {
@@ -329,6 +363,32 @@ test "the home's settings and the fee's steps reach the grid" {
   expect cells(screen_after("\t\t" + down.repeat(5) + " "), " Car is continuous") == "yes"
   expect screen_after("\t\t\t" + down + down + "400\r\t\t").contains("fee rises by 190.00 kr")
   expect screen_after("\t\t\t1 450\r").contains("Type just one number here.")
+}
+
+test "a setting that doesn't fit with another is refused, and stays on the typing line" {
+  (position, typed, message) = each(
+    (1, "8", "The car must be plugged in between noon and when it leaves."),
+    (2, "12", "The car must leave in the morning, at 0 to 11."),
+    (4, "7.5", "The charger's lowest power can't be above its highest."),
+  )
+  var sitting = Sitting()
+  screen = press_at(edit sitting, "14T15:00", "\t\t{down.repeat(position)}{typed}\r")
+  expect screen.contains(message) and screen.contains("› {typed} ")
+  expect sitting.app.household == example.family()
+}
+
+test "a lower fee takes the steps below it along, and the screen says what they were" {
+  var sitting = Sitting()
+  screen = press_at(edit sitting, "14T15:00", "\t\t\t{down}{down}100\r")
+  for step in [" 0–2 kW", " 2–5 kW", " 5–10 kW"] {
+    expect cells(screen, step).starts_with("100.00 kr")
+  }
+
+  expect cells(screen, " 10–15 kW") == "490.00 kr"
+  expect says(
+    screen,
+    "Other fees were changed to keep the steps in order: 0–2 kW was 130.00 kr, 2–5 kW was 210.00 kr.",
+  )
 }
 
 test "a slip in one fee doesn't wipe out the others without a word" {
