@@ -228,6 +228,42 @@ test "a save that fails is shown and tried again, and at the end the entries are
   })
 }
 
+type Trouble = no_trouble | full_disk | damaged_file
+
+test "only q prints the timers, and after a failed save only if the file can't be read"
+    with scenarios {
+  (key, trouble, exit_code, has_entries, has_timers) = each(
+    ("q", Trouble.no_trouble, 0, false, true),
+    ("q", Trouble.full_disk, 1, true, false),
+    ("q", Trouble.damaged_file, 1, true, true),
+    ("\x03", Trouble.no_trouble, 130, false, false),
+    ("\x03", Trouble.full_disk, 1, true, false),
+    ("\x03", Trouble.damaged_file, 1, true, false),
+  )
+  on_machine(() => {
+    program = start()
+    if trouble is :full_disk { main_host().edit_disk(disk => disk.free_bytes = 0) }
+    if trouble is :damaged_file { write_file("underpeak.json", "half edited") }
+    program.type_text("111\r{key}")
+    expect program.wait_for_exit(10s) == exit_code
+    expect printed_by(program).contains(`"prices"`) == has_entries
+    expect printed_by(program).contains("Timer settings") == has_timers
+    expect printed_by(program).contains(unchecked) == (has_entries and has_timers)
+  })
+}
+
+test "a save that fails at q is tried once more" with scenarios {
+  failing_step = each(0..8)
+  on_machine(() => {
+    program = start()
+    main_host().edit_disk(disk => disk.failing_changes = [failing_step])
+    program.type_text("111\rq")
+    expect program.wait_for_exit(10s) == 0 and saved_prices() == [111]
+    expect printed_by(program).trim()
+      == timers.sheet(saved_household().night(helpers.evening("2027-01-08")))
+  })
+}
+
 // A month's last night with every kind of warning that needs no aim.
 fn crowded_household() -> Household {
   evening = helpers.evening("2027-01-31")
