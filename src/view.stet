@@ -124,3 +124,24 @@ fn show_draft(edit app: App) {
 
   if ui.is_pressed(:escape) { app.draft = none }
 }
+
+pub fn show_save_error(reason: Str) {
+  ui.text("Not saved: {reason}", style: palette.for_level(:danger))
+}
+
+// Says that the file has been read again. Returns true when the user goes on.
+pub fn show_reload(has_lost_changes: Bool) -> Bool {
+  var goes_on = false
+  ui.dialog("reloaded", "The file was changed elsewhere", () => {
+    ui.text("It has been read again.")
+    if has_lost_changes {
+      ui.text("Your changes that hadn't been saved are gone.")
+      ui.text("Please enter them once more.")
+    }
+
+    if ui.is_pressed(:escape, help: "go on") { goes_on = true }
+    ui.key_help()
+  })
+
+  goes_on
+}
