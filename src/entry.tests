@@ -2,7 +2,7 @@
 import random { Rng }
 import ./drawn { one_of }
 import ./example
-import ./sitting { Sitting, down, home_key, left, pasted }
+import ./sitting { Sitting, backspace, down, home_key, left, pasted }
 import ./units { Kroner, Kw, Ore }
 
 data Spelling { thousands: Text, decimal_mark: Text }
@@ -45,7 +45,7 @@ test "a list of prices is entered just as it's meant, or not at all" (seed: Int)
 
   // The paste may go in a line that's already open.
   is_open = rng.chance(0.3)
-  _ = sitting.press("{if is_open { "0\x7f" } else { "" }}{pasted(list)}\r")
+  _ = sitting.press("{if is_open { "0{backspace}" } else { "" }}{pasted(list)}\r")
   is_refused = sitting.app.draft is not none
   expect sitting.app.household == if is_refused { example.family() } else { expected }
 

@@ -8,7 +8,7 @@ import server/scenarios {
 }
 import ./helpers
 import ./home { Usage }
-import ./sitting { down, escape, home_key, right }
+import ./sitting { backspace, ctrl_c, delete, down, end_key, escape, home_key, left, right }
 import ./units { Price }
 
 fn on_machine(scene: fn()) { scenarios.run(main, autostart: false, scene) }
@@ -44,7 +44,7 @@ test "entries are there in the next run, however the program ended" with scenari
     press(program, "777\r", "Price at Fri 18:00")
     match way {
       "q" => program.type_text("q")
-      "Ctrl-C" => program.type_text("\x03")
+      "Ctrl-C" => program.type_text(ctrl_c)
       "SIGTERM" => program.signal(:term)
       "SIGHUP" => program.signal(:hup)
       else => {
@@ -70,8 +70,8 @@ test "a day that two nights touch has one peak, in its own month, also after a r
   on_machine(() => {
     february = "February fee   210.00 kr  step 2–5 kW: peaks 8.00, 1.00 average 4.50"
     program = start("--night 2027-01-31")
-    press(program, "\x1b[B\x1b[B{"\x1b[C".repeat(8)}7.0\r", "Car at Mon 02:00")
-    press(program, "]{"\x1b[D".repeat(4)}6.0\r", "Car at Mon 23:00")
+    press(program, "{down}{down}{right.repeat(8)}7.0\r", "Car at Mon 02:00")
+    press(program, "]{left.repeat(4)}6.0\r", "Car at Mon 23:00")
     press(program, "", february)
     program.type_text("q")
     expect program.wait_for_exit(10s) == 0
@@ -100,17 +100,17 @@ test "the aim and the margin set each night's ceiling, and outlast a restart" wi
     _ = tasks.sleep(1s)
     expect run_command("--timers --night 2027-01-31").stdout
       .contains("January's ceiling is 6.0 kW.\nFebruary's ceiling is 4.9 kW.\n")
-    program.type_text("\t\t\x1b[F0.3\rq")
+    program.type_text("\t\t{end_key}0.3\rq")
     expect program.wait_for_exit(10s) == 0
 
     restarted = start("--night 2027-01-29")
     shows_ceiling(restarted, "4.6", "4.6")
-    press(restarted, "\t\t\t\x1b[F1\r", "1–2 kW")
+    press(restarted, "\t\t\t{end_key}1\r", "1–2 kW")
     expect screen(restarted).lines().any(line => line.contains("2–5 kW") and line.contains("aim"))
 
-    restarted.type_text("\x1b[H{down.repeat(3)}\x1b[3~\t\t")
+    restarted.type_text("{home_key}{down.repeat(3)}{delete}\t\t")
     shows_ceiling(restarted, "9.6", "9.6")
-    press(restarted, "\t\t\t{down.repeat(2)}\x1b[3~", "The aim has been cleared")
+    press(restarted, "\t\t\t{down.repeat(2)}{delete}", "The aim has been cleared")
   })
 }
 
@@ -130,15 +130,17 @@ test "a second copy doesn't overwrite the first one's entries, and says so" with
     press(second, "222\r", "changed elsewhere")
     expect saved_prices() == [111]
 
-    press(second, "\x1b\x1b[C222\rq", "")
+    press(second, "{escape}{right}222\rq", "")
     expect second.wait_for_exit(10s) == 0 and saved_prices() == [111, 222]
   })
 }
 
+const end_of_full_screen = "\x1b[?1049l"
+
 // Returns what was printed after the screen was put away.
 fn printed_by(program: HostProcess) -> Text {
   output = program.terminal_output().replace("\r", "")
-  output.cut_text("\x1b[?1049l").1 else ""
+  output.cut_text(end_of_full_screen).1 else ""
 }
 
 test "q in a copy that was left open reads the file again, and prints nothing" with scenarios {
@@ -199,7 +201,7 @@ test "if the file has been removed, q just prints the timers, and doesn't write 
 test "of three copies that change the file at once, each is either saved or told" with scenarios {
   on_machine(() => {
     copies = [start(), start(), start()]
-    for index, program in copies { program.type_text("\x1b[C".repeat(index) + "{index + 1}\r") }
+    for index, program in copies { program.type_text(right.repeat(index) + "{index + 1}\r") }
     _ = tasks.sleep(2s)
 
     [kept] = saved_prices() else panic("just one of them should have been saved")
@@ -236,9 +238,9 @@ test "only q prints the timers, and after a failed save only if the file can't b
     ("q", Trouble.no_trouble, 0, false, true),
     ("q", Trouble.full_disk, 1, true, false),
     ("q", Trouble.damaged_file, 1, true, true),
-    ("\x03", Trouble.no_trouble, 130, false, false),
-    ("\x03", Trouble.full_disk, 1, true, false),
-    ("\x03", Trouble.damaged_file, 1, true, false),
+    (ctrl_c, Trouble.no_trouble, 130, false, false),
+    (ctrl_c, Trouble.full_disk, 1, true, false),
+    (ctrl_c, Trouble.damaged_file, 1, true, false),
   )
   on_machine(() => {
     program = start()
@@ -350,7 +352,7 @@ test "whatever others do to the file, an entry is saved or its loss is announced
       kept = sound.prices.values()
       match happening {
         :enter => {
-          program.type_text("\x1b[H{"\x1b[C".repeat(index)}{index}\r")
+          program.type_text("{home_key}{right.repeat(index)}{index}\r")
           unsaved.push(units.Ore(index))
         }
         :damage => write_file("underpeak.json", "half edited")
@@ -370,7 +372,7 @@ test "whatever others do to the file, an entry is saved or its loss is announced
       sound = json.decode_saved<Household>(read_file("underpeak.json") else "")
       is_dropped = screen(program).contains("changes that hadn't been saved")
       expect sound.prices.values() == if is_dropped { kept } else { kept + unsaved }
-      if is_dropped { program.type_text("\x1b") }
+      if is_dropped { program.type_text(escape) }
       unsaved.clear()
       _ = tasks.sleep(1s)
     }
@@ -384,7 +386,9 @@ test "q finds another copy's change even on a full disk, and says whether mine a
     program = start()
     main_host().edit_disk(disk => disk.free_bytes = 0)
     press(program, "111\r", "Not saved")
-    if is_undone { press(program, "\x1b[D\x7f", "no price yet: all hours") }
+    if is_undone {
+      press(program, "{left}{backspace}", "no price yet: all hours")
+    }
 
     write_file("underpeak.json", storage.file_text(crowded_household()))
     press(program, "q", "The file was changed elsewhere")
@@ -496,7 +500,7 @@ test "whatever others do to the file, q prints its timers, reads it again or say
 // A save can fail after its file is in place, when the folder is synced.
 test "whichever step of a save fails, the next change is kept too" with scenarios {
   failing_step = each(0..8)
-  (keys, prices) = each(("\x1b[D\x7f", List<Price>()), ("222\r", [111, 222]))
+  (keys, prices) = each(("{left}{backspace}", List<Price>()), ("222\r", [111, 222]))
   on_machine(() => {
     write_file("underpeak.json", storage.file_text(Household.new()))
     program = start()

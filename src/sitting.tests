@@ -14,6 +14,7 @@ pub const delete = "\x1b[3~"
 pub const backspace = "\x7f"
 pub const shift_tab = "\x1b[Z"
 pub const escape = "\x1b"
+pub const ctrl_c = "\x03"
 pub const home_key = "\x1b[H"
 pub const end_key = "\x1b[F"
 

@@ -63,7 +63,7 @@ test "typed numbers fill the hours from the cursor on, and Space repeats the las
 test "a day's pasted prices run on into the next night" {
   var sitting = Sitting()
   column = List.filled_by(24, hour => "{hour},25").join("\r")
-  screen = sitting.press(right.repeat(7) + "\x1b[200~{column}\x1b[201~\r")
+  screen = sitting.press(right.repeat(7) + pasted(column) + "\r")
   expect screen.contains("Entered 24 prices, from Thu 00:00 to Fri 00:00.")
   expect cells(sitting.press("]" + home_key), "øre/kWh")
     == "12 13 14 15 16 17 18 19 20 21 22 23 ? ?"
@@ -114,7 +114,7 @@ test "a Windows line break counts once, and empty cells after the last number ar
 
 test "a price with a space after its thousands isn't taken for two" {
   var sitting = Sitting()
-  screen = sitting.press("\x1b[200~985,20\r1 316,00\r870,00\x1b[201~\r")
+  screen = sitting.press(pasted("985,20\r1 316,00\r870,00") + "\r")
   expect sitting.app.household == example.family()
   expect screen.contains(`"1 316,00" could be one price or two.`)
 }
@@ -129,7 +129,7 @@ test "a mistake changes nothing, and can be corrected or dropped" {
   var sitting = Sitting()
   expect sitting.press("50 6q\r").contains(`"6q" isn't a price`)
   expect sitting.app.household == example.family() and not sitting.session.has_quit()
-  expect cells(sitting.press("\x7f\r"), "øre/kWh").starts_with("50 6 161")
+  expect cells(sitting.press(backspace + "\r"), "øre/kWh").starts_with("50 6 161")
 
   before = sitting.app.household
   expect sitting.press(down + down + "3 11\r").contains("within the charger's 1.4 to 7.4 kW")
