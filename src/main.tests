@@ -338,40 +338,60 @@ test "a reload after failed saves doesn't pass off several lost changes as one" 
   })
 }
 
-type Happening = enter | damage | repair | change_elsewhere
-type Happenings = List<Happening> where it.size <= 10
+// What can happen while a copy is open. Only `enter` is done in that copy.
+type Turn = enter | damage | repair | change_elsewhere(Change)
+type Change = add_price | move_car | raise_fuse
+type FewTurns = List<Turn> where it.size <= 6
+type Turns = List<Turn> where it.size <= 10
 
-test "whatever others do to the file, an entry is saved or its loss is announced" (
-  happenings: Happenings,
-) with scenarios {
+// The file, as others see it. `household` is what's there when it isn't damaged.
+data SharedFile { household: Household, is_damaged: Bool = false }
+
+const first_hour = helpers.moment("2027-01-08T12:00:00+01:00")
+
+// Two copies that both use this enter the same prices in the same order, so they sometimes agree.
+fn add_price(edit household: Household) {
+  household.prices[first_hour + 1h * household.prices.size] = 50
+}
+
+// Does to the file what others do in the turn with this index.
+fn SharedFile.take_turn(edit self, turn: Turn, index: Size) {
+  match turn {
+    :enter => return
+    :damage | :repair => {}
+    :change_elsewhere(:add_price) => add_price(edit @household)
+    :change_elsewhere(:move_car) => @household.usage[first_hour + 1h * index] = Usage { car: 2 }
+    :change_elsewhere(:raise_fuse) => @household.home.fuse += 1
+  }
+
+  @is_damaged = turn is :damage
+  contents = if @is_damaged { Text("half edited") } else { storage.file_text(@household) }
+  write_file("underpeak.json", contents)
+}
+
+test "whatever others do to the file, an entry is saved or its loss is announced" (turns: Turns)
+    with scenarios {
   on_machine(() => {
-    var sound = Household.new(), unsaved = List<Price>(), is_damaged = false
-    write_file("underpeak.json", storage.file_text(sound))
+    var file = SharedFile { household: Household.new() }, unsaved = List<Price>()
+    write_file("underpeak.json", storage.file_text(file.household))
     program = start()
-    for index, happening in happenings + [:repair] {
-      kept = sound.prices.values()
-      match happening {
-        :enter => {
-          program.type_text("{home_key}{right.repeat(index)}{index}\r")
-          unsaved.push(units.Ore(index))
-        }
-        :damage => write_file("underpeak.json", "half edited")
-        :repair | :change_elsewhere => {
-          if happening is :change_elsewhere { sound.home.fuse += 1 }
-          write_file("underpeak.json", storage.file_text(sound))
-        }
+    for index, turn in turns + [:repair] {
+      if turn is :enter {
+        program.type_text("{home_key}{right.repeat(index)}{index}\r")
+        unsaved.push(units.Ore(index))
       }
 
+      file.take_turn(turn, index)
       _ = tasks.sleep(1s)
-      if happening is not :enter { is_damaged = happening is :damage }
-      if is_damaged {
+      if file.is_damaged {
         expect screen(program).contains("Not saved") == not unsaved.is_empty()
         continue
       }
 
-      sound = json.decode_saved<Household>(read_file("underpeak.json") else "")
+      kept = file.household.prices.values()
+      file.household = json.decode_saved<Household>(read_file("underpeak.json") else "")
       is_dropped = screen(program).contains("changes that hadn't been saved")
-      expect sound.prices.values() == if is_dropped { kept } else { kept + unsaved }
+      expect file.household.prices.values() == if is_dropped { kept } else { kept + unsaved }
       if is_dropped { program.type_text(escape) }
       unsaved.clear()
       _ = tasks.sleep(1s)
@@ -406,14 +426,11 @@ test "a number that's being typed when the file is read again is said to be gone
   })
 }
 
-// An open copy and its file, as they should be. `file` is what's there when it isn't damaged.
-data Copies { shown: Household, last_read: Household, file: Household, is_damaged: Bool = false }
+// An open copy and its file, as they should be.
+data Copies { shown: Household, last_read: Household, file: SharedFile }
 
-const first_hour = helpers.moment("2027-01-08T12:00:00+01:00")
-
-// Both copies enter the same prices in the same order, so they sometimes agree.
-fn add_price(edit household: Household) {
-  household.prices[first_hour + 1h * household.prices.size] = 50
+fn Copies.agreeing_on(household: Household) -> Copies {
+  Copies { shown: household, last_read: household, file: SharedFile { household } }
 }
 
 fn Copies.enter(edit self, program: HostProcess) {
@@ -422,58 +439,34 @@ fn Copies.enter(edit self, program: HostProcess) {
 }
 
 fn Copies.is_in_conflict(self) -> Bool {
-  not @is_damaged and @file != @last_read and @file != @shown
+  not @file.is_damaged and @file.household != @last_read and @file.household != @shown
 }
 
 fn Copies.expect_a_reload(edit self, program: HostProcess) {
   press(program, "", "The file was changed elsewhere")
-  expect screen(program).contains("are gone") == (@shown.prices.size > @file.prices.size)
+  expect screen(program).contains("are gone") == (@shown.prices.size > @file.household.prices.size)
   expect printed_by(program) == ""
 
   program.type_text(escape)
   _ = tasks.sleep(1s)
-  self = Copies { shown: @file, last_read: @file, file: @file }
+  self = Copies.agreeing_on(@file.household)
 }
 
-type Turn = enter | enter_elsewhere | move_car_elsewhere | damage | repair
-type Turns = List<Turn> where it.size <= 6
-
 test "whatever others do to the file, q prints its timers, reads it again or says that it can't" (
-  turns: Turns,
+  turns: FewTurns,
   ends_with_an_entry: Bool,
 ) with scenarios {
   set_time_limit(120s)
   on_machine(() => {
-    var copies = Copies {
-      shown: Household.new(),
-      last_read: Household.new(),
-      file: Household.new(),
-    }
-
+    var copies = Copies.agreeing_on(Household.new())
     program = start()
     for index, turn in turns {
-      match turn {
-        :enter => copies.enter(program)
-        :enter_elsewhere => add_price(edit copies.file)
-        :move_car_elsewhere => copies.file.usage[first_hour + 1h * index] = Usage { car: 2 }
-        :damage | :repair => {}
-      }
-
-      if turn is not :enter {
-        copies.is_damaged = turn is :damage
-        contents = if copies.is_damaged {
-          Text("half edited")
-        } else {
-          storage.file_text(copies.file)
-        }
-
-        write_file("underpeak.json", contents)
-      }
-
+      if turn is :enter { copies.enter(program) }
+      copies.file.take_turn(turn, index)
       _ = tasks.sleep(1s)
-      if copies.is_damaged or copies.shown == copies.last_read { continue }
+      if copies.file.is_damaged or copies.shown == copies.last_read { continue }
       if copies.is_in_conflict() { copies.expect_a_reload(program) }
-      copies = Copies { shown: copies.shown, last_read: copies.shown, file: copies.shown }
+      copies = Copies.agreeing_on(copies.shown)
     }
 
     if ends_with_an_entry { copies.enter(program) }
@@ -483,13 +476,13 @@ test "whatever others do to the file, q prints its timers, reads it again or say
       program.type_text("q")
     }
 
-    is_unsaved = copies.is_damaged and copies.shown != copies.last_read
+    is_unsaved = copies.file.is_damaged and copies.shown != copies.last_read
     expect program.wait_for_exit(10s) == if is_unsaved { 1 } else { 0 }
     printed = printed_by(program)
     expect printed.contains(timers.sheet(copies.shown.night(helpers.evening("2027-01-08"))))
-    expect printed.contains(unchecked) == copies.is_damaged
+    expect printed.contains(unchecked) == copies.file.is_damaged
     expect printed.contains(storage.file_text(copies.shown)) == is_unsaved
-    if copies.is_damaged {
+    if copies.file.is_damaged {
       expect read_file("underpeak.json") == "half edited"
     } else {
       expect saved_household() == copies.shown
