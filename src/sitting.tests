@@ -4,6 +4,7 @@ import extra/tui
 import ./app { App }
 import ./drawn { Family }
 import ./example
+import ./helpers
 import ./view
 
 pub const up = "\x1b[A"
@@ -41,6 +42,15 @@ pub fn Sitting.frame(edit self) -> tui.Frame {
 pub fn Sitting.press(edit self, keys: Str) -> Text {
   @session.send_keys(keys, uses_alt: false)
   @frame().text()
+}
+
+// Reads a time in the example's month, such as "14T15:00".
+pub fn in_january(day_and_time: Str) -> Moment { helpers.moment("2026-01-{day_and_time}:00+01:00") }
+
+// Sets the clock, which then stands still, and types the keys.
+pub fn Sitting.press_at(edit self, day_and_time: Str, keys: Str, plus: Duration = 0s) -> Text {
+  @now = in_january(day_and_time) + plus
+  @press(keys)
 }
 
 // Whether the screen has these words, even if they run over several lines.

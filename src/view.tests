@@ -8,10 +8,10 @@ import ./night { Night }
 import ./plan_rules
 import ./storage
 import ./timers
-import ./helpers { at, evening, moment }
+import ./helpers { at, evening }
 import ./sitting {
-  Sitting, backspace, delete, down, end_key, escape, home_key, left, pasted, right, says, shift_tab,
-  up,
+  Sitting, backspace, delete, down, end_key, escape, home_key, in_january, left, pasted, right,
+  says, shift_tab, up,
 }
 import ./units
 import ./bill
@@ -140,7 +140,7 @@ test "a mistake changes nothing, and can be corrected or dropped" {
 
 test "a number is refused for what's only on or off, or yes or no" {
   var sitting = Sitting()
-  expect press_at(edit sitting, "14T15:00", down.repeat(3) + "2\r")
+  expect sitting.press_at("14T15:00", down.repeat(3) + "2\r")
     .contains("This appliance is only on or off. Press Esc, and then Space.")
 
   _ = sitting.press(escape)
@@ -164,7 +164,7 @@ test "a cheap hour says what it would do to the fee before it's used" {
 
 test "an hour says if the car would overload the fuse there" {
   var sitting = Sitting()
-  expect press_at(edit sitting, "14T15:00", "\t\t{down.repeat(10)}11\r\t\t\t{down}{down}")
+  expect sitting.press_at("14T15:00", "\t\t{down.repeat(10)}11\r\t\t\t{down}{down}")
     .contains("Car at Wed 17:00: would take 7.4 kWh for 15.84 kr, and overload the fuse.")
 }
 
@@ -209,7 +209,7 @@ test "a plan is only shown until it's accepted" {
 
 test "a plan says if it costs more than the hours that were entered" {
   var sitting = Sitting()
-  screen = press_at(edit sitting, "14T15:00", down + down + right.repeat(9) + "0 0 0\rp")
+  screen = sitting.press_at("14T15:00", down + down + right.repeat(9) + "0 0 0\rp")
   expect cells(screen, "This night").starts_with("84.53 kr")
   expect screen.contains("Proposed plan from 17:00: 16.14 kr more than the hours you entered.")
 }
@@ -217,28 +217,21 @@ test "a plan says if it costs more than the hours that were entered" {
 test "a plan that has gone stale is made again, and states its shortfall" {
   var sitting = Sitting()
   _ = sitting.press(down + down + right.repeat(9) + "0 0 0\rp")
-  sitting.now = moment("2026-01-15T04:10:00+01:00")
-  screen = sitting.press("\r")
+  screen = sitting.press_at("15T04:10", "\r")
   expect screen.contains("here's a new plan") and sitting.app.night().charged() == 0
   expect screen.contains("The car is 7.2 kWh short at 07:00: it gets 14.8 of 22.0 kWh.")
 }
 
 test "a plan can be accepted until its first hour begins, and no later" {
   var sitting = Sitting()
-  sitting.now = moment("2026-01-15T01:30:00+01:00")
-  _ = sitting.press("p")
+  _ = sitting.press_at("15T01:30", "p")
   late = each(0ms, 1ms)
-  sitting.now = moment("2026-01-15T02:00:00+01:00") + late
-  expect sitting.press("\r").contains("here's a new plan") == (late > 0ms)
+  expect sitting.press_at("15T02:00", "\r", plus: late).contains("here's a new plan")
+    == (late > 0ms)
   expect (sitting.app.household == example.family()) == (late > 0ms)
 }
 
 const car_has_left = "The car has left, so the plan wasn't used."
-
-fn press_at(edit sitting: Sitting, day_and_time: Str, keys: Str) -> Text {
-  sitting.now = moment("2026-01-{day_and_time}:00+01:00")
-  sitting.press(keys)
-}
 
 test "a plan or a repeat from before the car left isn't used afterwards" {
   (asked, keys, entered, hours) = each(
@@ -248,9 +241,9 @@ test "a plan or a repeat from before the car left isn't used afterwards" {
     ("15T15:00", "]r", "16T08:00", ""),
   )
   var sitting = Sitting()
-  expect press_at(edit sitting, asked, keys).contains("use this plan")
+  expect sitting.press_at(asked, keys).contains("use this plan")
 
-  screen = press_at(edit sitting, entered, "\r")
+  screen = sitting.press_at(entered, "\r")
   expect screen.contains(car_has_left) and not screen.contains("use this plan")
   expect charging(sitting) == hours and cells(screen, "January fee").starts_with("350.00 kr")
 
@@ -260,13 +253,13 @@ test "a plan or a repeat from before the car left isn't used afterwards" {
 
 test "a plan is made again until the car leaves, and one asked for after that can be used" {
   var sitting = Sitting()
-  _ = press_at(edit sitting, "14T15:00", "p")
-  expect press_at(edit sitting, "15T06:50", "\r")
+  _ = sitting.press_at("14T15:00", "p")
+  expect sitting.press_at("15T06:50", "\r")
     .contains("Another hour has begun, so here's a new plan.")
 
   _ = sitting.press(escape)
-  _ = press_at(edit sitting, each("15T07:00", "15T08:00"), "p")
-  screen = press_at(edit sitting, "15T09:00", "\r")
+  _ = sitting.press_at(each("15T07:00", "15T08:00"), "p")
+  screen = sitting.press_at("15T09:00", "\r")
   expect screen.contains("The plan is in the grid.")
   expect cells(screen, "January fee").starts_with("210.00 kr")
 }
@@ -287,19 +280,18 @@ test "the screen says why there's no plan" {
 
 test "there's no plan if the other appliances don't fit under the fuse" {
   var sitting = Sitting()
-  screen = press_at(edit sitting, "14T15:00", "\t\t{down.repeat(6)}3.5\r{down.repeat(3)}4\rp")
+  screen = sitting.press_at("14T15:00", "\t\t{down.repeat(6)}3.5\r{down.repeat(3)}4\rp")
   expect says(
     screen,
     "No plan: the fuse has no room for the other appliances' hours, even without the car.",
   )
 }
 
-// Enters 15 kW of other use in one of the example's hours, leaves the cursor there, and sets
-// the time.
+// At the time `now`, enters 15 kW of other use in one of the example's hours, and leaves the cursor
+// there.
 fn overloaded(clock: time.Hour, now: Str) -> Sitting {
   var sitting = Sitting()
-  sitting.now = moment("2026-01-{now}:00+01:00")
-  _ = sitting.press(home_key + down + right.repeat(at(clock)) + "15\r" + left)
+  _ = sitting.press_at(now, home_key + down + right.repeat(at(clock)) + "15\r" + left)
   sitting
 }
 
@@ -341,8 +333,7 @@ test "a plan that passed over an overload can be accepted until its first hour b
     ("14T17:01", "here's a new plan"),
     ("15T08:00", car_has_left),
   )
-  sitting.now = moment("2026-01-{now}:00+01:00")
-  expect sitting.press("\r").contains(message)
+  expect sitting.press_at(now, "\r").contains(message)
 }
 
 test "a number may begin with its decimal mark" {
@@ -372,14 +363,14 @@ test "a setting that doesn't fit with another is refused, and stays on the typin
     (4, "7.5", "The charger's lowest power can't be above its highest."),
   )
   var sitting = Sitting()
-  screen = press_at(edit sitting, "14T15:00", "\t\t{down.repeat(position)}{typed}\r")
+  screen = sitting.press_at("14T15:00", "\t\t{down.repeat(position)}{typed}\r")
   expect screen.contains(message) and screen.contains("› {typed} ")
   expect sitting.app.household == example.family()
 }
 
 test "a lower fee takes the steps below it along, and the screen says what they were" {
   var sitting = Sitting()
-  screen = press_at(edit sitting, "14T15:00", "\t\t\t{down}{down}100\r")
+  screen = sitting.press_at("14T15:00", "\t\t\t{down}{down}100\r")
   for step in [" 0–2 kW", " 2–5 kW", " 5–10 kW"] {
     expect cells(screen, step).starts_with("100.00 kr")
   }
@@ -772,8 +763,7 @@ test "a repeat isn't trimmed to the car's need, and leaves the hours that have b
     ("15:00", aimed_charging, units.Kw(22)),
     ("23:30", "00:3.9 01:1.9 02:1.9 03:1.9 04:3.9 05:3.9", 17.4),
   )
-  sitting.now = moment("2026-01-15T{now}:00+01:00")
-  _ = sitting.press(need_of("10") + "r")
+  _ = sitting.press_at("15T{now}", need_of("10") + "r")
   expect charging(sitting) == hours and sitting.app.shown_night().charged() == charge
 }
 
@@ -823,12 +813,10 @@ test "r is among the keys on every page, and works from there" {
 
 test "a repeat that has gone stale is repeated afresh, or else refused" {
   var sitting = after_aimed_plan()
-  sitting.now = moment("2026-01-15T21:30:00+01:00")
   need = each("10", "22")
-  _ = sitting.press(need_of(need) + "r")
+  _ = sitting.press_at("15T21:30", need_of(need) + "r")
   before = sitting.app.household
-  sitting.now += 1h
-  screen = sitting.press("\r")
+  screen = sitting.press_at("15T22:30", "\r")
   expect sitting.app.household == before
   if need == "10" {
     expect screen.contains("Another hour has begun") and screen.contains(repeats_the_14th)
@@ -842,8 +830,7 @@ test "a repeat that has gone stale is repeated afresh, or else refused" {
 
 test "with no hour left to fill, r says so and states the shortfall" {
   var sitting = after_aimed_plan()
-  sitting.now = moment("2026-01-16T06:30:00+01:00")
-  screen = sitting.press("r")
+  screen = sitting.press_at("16T06:30", "r")
   expect screen.contains("No whole hour is left") and screen.contains("22.0 kWh short")
 }
 
@@ -916,8 +903,8 @@ test "a plan on the screen always fits the entries, and is never accepted over a
   moves: Moves,
 ) {
   var sitting = Sitting()
-  sitting.now = moment("2026-01-14T20:00:00+01:00")
-  departure = moment("2026-01-15T07:00:00+01:00")
+  sitting.now = in_january("14T20:00")
+  departure = in_january("15T07:00")
   keys = all_keys.filter(
     key => key is not "[" | "]" | "\t" and key != shift_tab and key is not "p\r" | "r\r"
   )
