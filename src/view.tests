@@ -172,7 +172,11 @@ test "hours whose other use raises the fee aren't said to leave it alone" {
   var sitting = Sitting()
   expect sitting.press(down + down + right.repeat(9) + "0 0 0\r").contains("210.00 kr  step 2–5")
   screen = sitting.press(up + "9\r")
-  expect screen.contains("350.00 kr  step 5–10") and not screen.contains("These hours don't raise")
+  expect screen.contains("350.00 kr  step 5–10")
+  expect screen.lines().filter(line => line.contains("raise")) == [
+    "Other use alone raises the monthly fee by 140.00 kr.",
+    "The appliances don't raise the monthly fee.",
+  ]
 }
 
 test "other use that costs a step by itself is warned of, and isn't put down to the appliances" {
