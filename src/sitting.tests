@@ -1,4 +1,4 @@
-// Runs the view with no terminal.
+// Runs the view with no terminal, and reads its screen.
 import extra/term_ui as ui
 import extra/tui
 import ./app { App }
@@ -51,6 +51,40 @@ pub fn in_january(day_and_time: Str) -> Moment { helpers.moment("2026-01-{day_an
 pub fn Sitting.press_at(edit self, day_and_time: Str, keys: Str, plus: Duration = 0s) -> Text {
   @now = in_january(day_and_time) + plus
   @press(keys)
+}
+
+pub fn screen_after(keys: Str) -> Text {
+  var sitting = Sitting()
+  sitting.press(keys)
+}
+
+// The example on its Grid page, with this margin, and the step at this position as its aim.
+pub fn aiming(step: Size = 1, margin: Str = "0") -> Sitting {
+  var sitting = Sitting()
+  _ = sitting.press("\t\t{end_key}{margin}\r\t{down.repeat(step)} \t\t")
+  sitting
+}
+
+// Types the car's need, and comes back to the Grid.
+pub fn need_of(charge: Str) -> Text { "\t\t{charge}\r{shift_tab}{shift_tab}" }
+
+// Returns the cells in the row with this title.
+pub fn cells(screen: Str, title: Str) -> Text {
+  line = screen.lines().first_where(line => line.starts_with(title)) else panic("no such row")
+  line.trim_prefix(title).words().list().join(" ")
+}
+
+// Returns the names of the steps that Fee steps marks as the aim.
+pub fn marked_as_aim(screen: Str) -> List<Text> {
+  screen.lines()
+    .filter(line => line.contains("◂ aim"))
+    .map(line => Text(line.cut_text("  ").0.trim()))
+}
+
+// Returns the hours in which the shown night charges, each with its time on the clock.
+pub fn charging(sitting: Sitting) -> Text {
+  hours = sitting.app.shown_night().hours.filter(hour => hour.usage.car > 0)
+  hours.map(hour => "{hour.clock.zero_pad(2)}:{hour.usage.car}").join(" ")
 }
 
 // Whether the screen has these words, even if they run over several lines.

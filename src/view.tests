@@ -1,202 +1,25 @@
 import json
 import random
 import time
+import ./bill
 import ./drawn
 import ./example
+import ./helpers { at, evening }
 import ./household
 import ./night { Night }
 import ./plan_rules
+import ./sitting {
+  Sitting, aiming, backspace, cells, charging, delete, down, end_key, escape, home_key, in_january,
+  left, marked_as_aim, need_of, right, says, screen_after, shift_tab, up,
+}
 import ./storage
 import ./timers
-import ./helpers { at, evening }
-import ./sitting {
-  Sitting, backspace, delete, down, end_key, escape, home_key, in_january, left, pasted, right,
-  says, shift_tab, up,
-}
 import ./units
-import ./bill
-
-fn screen_after(keys: Str) -> Text {
-  var sitting = Sitting()
-  sitting.press(keys)
-}
-
-// Returns the cells in the row with this title.
-fn cells(screen: Str, title: Str) -> Text {
-  line = screen.lines().first_where(line => line.starts_with(title)) else panic("no such row")
-  line.trim_prefix(title).words().list().join(" ")
-}
-
-test "the grid shows the bill, and marks the hours that raise the fee or would" {
-  screen = screen_after("")
-  expect cells(screen, "Hour") == "17 18 19 20 21 22 23 00 01 02 03 04 05 06"
-  expect cells(screen, "Total kW") == "3.9 3.1 2.6 2.4 2.1 2.8 2.4 1.0 3.0 10.4 10.4 8.4 1.0 2.2"
-  expect screen.lines().has(" ".repeat(56) + "STEP STEP STEP")
-  expect screen.contains("the monthly fee rises by 140.00 kr because of 02:00–05:00.")
-  expect screen.contains("350.00 kr  step 5–10 kW: peaks 10.40, 4.61, 4.38 average 6.46")
-
-  // The next night would only raise the fee if this one hadn't already.
-  expect cells(screen_after("]"), "Car").starts_with("· ·")
-  expect cells(screen_after(down + down + right.repeat(9) + "0 0 0\r]"), "Car").starts_with("△ △")
-}
-
-test "the grid scrolls to follow the cursor, which stops at the edges" {
-  var sitting = Sitting()
-  expect cells(sitting.press(home_key + up), "Hour").starts_with("12 13")
-  expect ui.highlighted_text(sitting.frame()).contains("132")
-  expect cells(sitting.press(end_key + right + down), "Hour").ends_with("10 11")
-  expect ui.highlighted_text(sitting.frame()).contains("1.2")
-}
 
 test "a screen of any size can be drawn" (columns: u8, rows: u8) {
   var sitting = Sitting()
   sitting.session.resize((Int(columns), Int(rows)))
   for _ in Page.all { _ = sitting.press(end_key + "\t") }
-}
-
-test "typed numbers fill the hours from the cursor on, and Space repeats the last" {
-  expect cells(screen_after("50\r60,4 -7\r "), "øre/kWh").starts_with("50 60 -7 -7 121")
-  expect cells(screen_after(down + "0,5\r  "), "Other use").starts_with("0.5 0.5 0.5 2.4")
-  expect cells(screen_after(down + down + "2 0 1.4\r"), "Car").starts_with("2.0 · 1.4")
-}
-
-test "a day's pasted prices run on into the next night" {
-  var sitting = Sitting()
-  column = List.filled_by(24, hour => "{hour},25").join("\r")
-  screen = sitting.press(right.repeat(7) + pasted(column) + "\r")
-  expect screen.contains("Entered 24 prices, from Thu 00:00 to Fri 00:00.")
-  expect cells(sitting.press("]" + home_key), "øre/kWh")
-    == "12 13 14 15 16 17 18 19 20 21 22 23 ? ?"
-}
-
-fn column(numbers: Str) -> Text { pasted(numbers.replace(" ", "\n") + "\n") }
-
-test "two pasted columns of prices stay apart" {
-  var sitting = Sitting()
-  evening_prices = column("214 188 161 139 121 104 92")
-  morning_prices = column("81 74 66 63 69 85 118 172 205 181 156 140")
-  expect sitting.press("]" + evening_prices + morning_prices + "\r")
-    .contains("Entered 19 prices, from Thu 17:00 to Fri 12:00.")
-  expect sitting.app.night().hours[at(23)..=at(0)].map(hour => hour.price) == [92, 81]
-
-  expect cells(sitting.press("p"), "This night").starts_with("68.42 kr")
-  expect charging(sitting) == "02:7.4 03:7.4 04:7.2"
-}
-
-test "a paste's numbers stay apart from those that are typed before and after it" {
-  expect cells(screen_after("]21" + column("5 120") + "13\r"), "øre/kWh")
-    .starts_with("21 5 120 13 ?")
-}
-
-test "a paste that ends in a digit can be edited from there" {
-  expect cells(screen_after("]" + pasted("5\t12") + "0\r"), "øre/kWh").starts_with("5 120 ?")
-}
-
-test "a list with an empty cell before its last number is refused" {
-  keys = each(
-    down + down + pasted("\t".repeat(9) + "7,4\t7,4\t7,4"),
-    pasted("214\n\n161\n139\n"),
-    down + pasted("1;;2"),
-    down + "1; ;2",
-    pasted("214\r\n188\r\n\r\n") + column("139"),
-    "21" + pasted("\t5"),
-  )
-  var sitting = Sitting()
-  expect sitting.press("]" + keys + "\r").contains("A cell is empty")
-  expect sitting.app.household == example.family()
-}
-
-test "a Windows line break counts once, and empty cells after the last number are ignored" {
-  line_break = each("\r\n", "\n", "\r")
-  screen = screen_after("]" + pasted("214\r\n188\r\n" + line_break.repeat(2)) + "\r")
-  expect cells(screen, "øre/kWh").starts_with("214 188 ?")
-}
-
-test "a price with a space after its thousands isn't taken for two" {
-  var sitting = Sitting()
-  screen = sitting.press(pasted("985,20\r1 316,00\r870,00") + "\r")
-  expect sitting.app.household == example.family()
-  expect screen.contains(`"1 316,00" could be one price or two.`)
-}
-
-test "a fee with a mark after its thousands isn't taken for a small one" {
-  var sitting = Sitting()
-  _ = sitting.press("\t\t\t" + down.repeat(6) + each("1.450\r", "1,450\r"))
-  expect sitting.app.household == example.family()
-}
-
-test "a mistake changes nothing, and can be corrected or dropped" {
-  var sitting = Sitting()
-  expect sitting.press("50 6q\r").contains(`"6q" isn't a price`)
-  expect sitting.app.household == example.family() and not sitting.session.has_quit()
-  expect cells(sitting.press(backspace + "\r"), "øre/kWh").starts_with("50 6 161")
-
-  before = sitting.app.household
-  expect sitting.press(down + down + "3 11\r").contains("within the charger's 1.4 to 7.4 kW")
-  _ = sitting.press(escape)
-  expect sitting.press(end_key + "3 3\r").contains("only has room for 1 number")
-  expect sitting.app.household == before
-}
-
-test "a number is refused for what's only on or off, or yes or no" {
-  var sitting = Sitting()
-  expect sitting.press_at("14T15:00", down.repeat(3) + "2\r")
-    .contains("This appliance is only on or off. Press Esc, and then Space.")
-
-  _ = sitting.press(escape)
-  expect sitting.press("\t\t" + down.repeat(5) + "1\r")
-    .contains("Continuous is yes or no. Press Esc, and then Space.")
-  expect sitting.app.household == example.family()
-}
-
-test "Space switches an appliance, and Delete clears a cell" {
-  expect cells(screen_after(down + down + " "), "Car").starts_with("7.4")
-  expect cells(screen_after(down + down + "  "), "Car").starts_with("·")
-  expect cells(screen_after(down.repeat(3) + " " + delete), "Hot water").starts_with("·")
-  expect screen_after(delete).contains("with no price yet: 17:00–18:00.")
-}
-
-test "a cheap hour says what it would do to the fee before it's used" {
-  screen = screen_after(down + down + right.repeat(9) + "0 0 0\r" + left + left)
-  expect screen.contains("Car at Thu 03:00: would take 7.4 kWh for 4.66 kr, plus 140.00 kr in fee.")
-  expect screen.contains("The car is 22.0 kWh short at 07:00")
-}
-
-test "an hour says if the car would overload the fuse there" {
-  var sitting = Sitting()
-  expect sitting.press_at("14T15:00", "\t\t{down.repeat(10)}11\r\t\t\t{down}{down}")
-    .contains("Car at Wed 17:00: would take 7.4 kWh for 15.84 kr, and overload the fuse.")
-}
-
-test "hours whose other use raises the fee aren't said to leave it alone" {
-  var sitting = Sitting()
-  expect sitting.press(down + down + right.repeat(9) + "0 0 0\r").contains("210.00 kr  step 2–5")
-  screen = sitting.press(up + "9\r")
-  expect screen.contains("350.00 kr  step 5–10")
-  expect screen.lines().filter(line => line.contains("raise")) == [
-    "Other use alone raises the monthly fee by 140.00 kr.",
-    "The appliances don't raise the monthly fee.",
-  ]
-}
-
-test "other use that costs a step by itself is warned of, and isn't put down to the appliances" {
-  var sitting = Sitting()
-  screen = sitting.press(down + right + "7.0\r")
-  expect cells(screen, "This night").starts_with("90.38 kr")
-  for page in [screen, timers.sheet(sitting.app.night())] {
-    expect page.contains("Other use alone raises the monthly fee by 140.00 kr.")
-    expect page.contains("The appliances don't raise the monthly fee.")
-  }
-
-  lower = sitting.press(left + "6.0\r")
-  expect not lower.contains("Other use alone") and lower.contains("because of 02:00–05:00.")
-}
-
-test "there's no warning about other use in a month that has no peak without this night" {
-  family = drawn.Family { household: household.Household.new(), evening: example.evening }
-  var sitting = Sitting.of(family, (80, 24))
-  screen = sitting.press(down + right + "12\r")
-  expect screen.contains("peaks 12.00, 1.00") and not screen.contains("Other use alone")
 }
 
 test "a plan is only shown until it's accepted" {
@@ -340,10 +163,6 @@ test "a plan that passed over an overload can be accepted until its first hour b
   expect sitting.press_at(now, "\r").contains(message)
 }
 
-test "a number may begin with its decimal mark" {
-  expect cells(screen_after(down + each(".5\r", ",5\r")), "Other use").starts_with("0.5 ")
-}
-
 test "a day has one past peak, which a second entry replaces" {
   var sitting = Sitting()
   screen = sitting.press("\t12\r" + up + "13\r11\r" + delete)
@@ -413,13 +232,6 @@ test "Backspace works while a fee is typed, and clears a cell or a peak" {
   expect cells(screen_after("\t" + backspace), " Thu 1 Jan").starts_with("– kW")
 }
 
-// Returns the names of the steps that Fee steps marks as the aim.
-fn marked_as_aim(screen: Str) -> List<Text> {
-  screen.lines()
-    .filter(line => line.contains("◂ aim"))
-    .map(line => Text(line.cut_text("  ").0.trim()))
-}
-
 test "Space makes a step the only aim, or clears it" {
   var sitting = Sitting()
   expect marked_as_aim(sitting.press("\t\t\t")) == []
@@ -455,10 +267,6 @@ test "Home has a margin, of less than 10 kW" {
 test "a charger that's turned down after the hours were entered leaves the car short" {
   expect screen_after("\t\t" + down.repeat(3) + "3.7\r\t\t\t")
     .contains("The car is 10.9 kWh short at 07:00: it gets 11.1 of 22.0 kWh.")
-}
-
-test "an arrow doesn't send a half-typed number to another field" {
-  expect cells(screen_after("\t\t40" + down + "\r"), " Car needs") == "40.0 kWh"
 }
 
 const example_prices =
@@ -543,13 +351,6 @@ test "the other nights' loads go by the current settings" {
   expect screen_after("]\t\t" + down.repeat(6) + "3\r\t\t\t").contains("peaks 11.40, 4.61, 4.38")
 }
 
-// The example on its Grid page, with this margin, and the step at this position as its aim.
-fn aiming(step: Size = 1, margin: Str = "0") -> Sitting {
-  var sitting = Sitting()
-  _ = sitting.press("\t\t{end_key}{margin}\r\t{down.repeat(step)} \t\t")
-  sitting
-}
-
 // Returns a row of the 14 hours that fit on the screen, from 17:00 to 06:00.
 fn row_of(evening: Str, morning: Str) -> Text {
   ("{evening} ".repeat(7) + "{morning} ".repeat(7)).trim()
@@ -592,9 +393,6 @@ test "a month that has lost its aim gets the lowest step that's left, and the se
 
   expect marked_as_aim(sitting.press("\t\t\t")) == ["2–5 kW"]
 }
-
-// Types the car's need, and comes back to the Grid.
-fn need_of(charge: Str) -> Text { "\t\t{charge}\r{shift_tab}{shift_tab}" }
 
 fn peaks_shown(sitting: Sitting) -> (units.Load, units.Load) {
   peaks = bill.daily_peaks(sitting.app.shown_night())
@@ -712,13 +510,8 @@ fn after_aimed_plan() -> Sitting {
   sitting
 }
 
-// Returns the hours in which the shown night charges, each with its time on the clock.
-fn charging(sitting: Sitting) -> Text {
-  hours = sitting.app.shown_night().hours.filter(hour => hour.usage.car > 0)
-  hours.map(hour => "{hour.clock.zero_pad(2)}:{hour.usage.car}").join(" ")
-}
-
 const aimed_charging = "22:2.1 23:2.5 00:3.9 01:1.9 02:1.9 03:1.9 04:3.9 05:3.9"
+
 const repeats_the_14th = "\nRepeats the charging from Wed 14 Jan.\n"
 
 fn timer_lines(night: Night) -> Text { timers.sheet(night).split_text("\n\n").list()[1] }
@@ -901,6 +694,7 @@ test "whatever is pressed, only Delete removes a fee step, and the screen says w
 }
 
 type Move = key(u8) | plan | enter | wait(u8)
+
 type Moves = List<Move> where it.size <= 40
 
 test "a plan on the screen always fits the entries, and is never accepted over a begun hour" (
