@@ -1,14 +1,12 @@
 // The state of the interface, and what the user can do to it. It knows nothing of keys or screens.
-import ./aim
 import ./calendar { Evening }
 import ./entry { Mistake }
 import ./fields { Field }
-import ./higher_aim { Tradeoff }
 import ./home { Appliance, Usage }
 import ./household { Household }
 import ./night { Hour, Night }
-import ./plan_rules { Window, is_past_departure, keeps_the_rules, open_hours }
-import ./planner
+import ./plan_rules { is_past_departure, keeps_the_rules, open_hours }
+import ./proposals { Proposal, Request }
 import ./repeat
 import ./units
 
@@ -32,15 +30,6 @@ pub const rows: [Row; 5] = [
 
 // The selected cell of the grid, by its positions in `rows` and in the night's hours.
 pub data Cursor { row: Size = 0, hour: Size = 0 }
-
-// A plan that's on the screen, but hasn't been accepted. `repeats` is the night whose charging it
-// copies, if the planner didn't make it.
-pub data Proposal {
-  plan: List<Usage>,
-  window: Window,
-  tradeoff: Tradeoff? = none,
-  repeats: Evening? = none,
-}
 
 pub type App {
   pub readonly household: Household,
@@ -201,46 +190,22 @@ fn App.fill_prices(edit self, prices: [units.Price]) {
   @move(hours: prices.size)
 }
 
-pub fn App.propose(edit self, now: Moment) {
-  claim @is_for_the_past() == (@proposal is not none and is_past_departure(@night(), now))
-
-  night = @night()
-  @page = :grid
-  @proposal = none
-  plan = planner.propose(night, now, aim.aims(night)) catch refusal {
-    @message = "No plan: {refusal.reason()}."
-    return
-  }
-
-  tradeoff = higher_aim.tradeoff(night, now, plan)
-  @proposal = Proposal { plan, window: open_hours(night, now), tradeoff }
-}
-
-pub fn App.propose_repeat(edit self, now: Moment) {
-  // It changes no entry, and what it shows repeats the night that it names.
+pub fn App.propose(edit self, request: Request, now: Moment) {
+  // It changes no entry, and a repeat that it shows is of the night that it names.
   claim identical(@household, old @household) and @evening == old @evening
-  claim if @proposal is some(proposal) {
+  claim if request is :repeat and @proposal is some(proposal) {
     @household.last_charged_before(@night()) is some(earlier)
-      and proposal.repeats == earlier.evening
+      and proposal.origin == :repeated(earlier.evening)
       and repeat.is_repeat(@night(), open_hours(@night(), now), earlier, proposal.plan)
   }
 
   claim @is_for_the_past() == (@proposal is not none and is_past_departure(@night(), now))
 
-  night = @night()
   @page = :grid
-  @proposal = none
-  earlier = @household.last_charged_before(night) else {
-    @message = "No plan: no earlier night has any charging."
-    return
+  @proposal = proposals.make(request, @household, @night(), now) catch refusal {
+    @message = "No plan: {refusal.reason}."
+    none
   }
-
-  plan = repeat.propose(night, earlier, now) catch refusal {
-    @message = "No plan: {refusal.reason()}."
-    return
-  }
-
-  @proposal = Proposal { plan, window: open_hours(night, now), repeats: earlier.evening }
 }
 
 // Whether the plan on the screen was asked for after the car had left.
@@ -274,7 +239,7 @@ pub fn App.accept(edit self, now: Moment) {
     @message = "The plan is in the grid. Press q to print its timer settings."
   } else {
     @message = "Another hour has begun, so here's a new plan."
-    if proposal.repeats is none { @propose(now) } else { @propose_repeat(now) }
+    @propose(proposals.request_for(proposal.origin), now)
   }
 }
 

@@ -1,7 +1,7 @@
 // The main page: the grid, the bill and the warnings.
 import extra/term_ui as ui
 import extra/tui { Run }
-import ./app { App, Proposal }
+import ./app { App }
 import ./bill
 import ./calendar
 import ./findings
@@ -9,6 +9,7 @@ import ./grid
 import ./home { Appliance }
 import ./night { Hour, Night }
 import ./palette
+import ./proposals { Proposal }
 import ./units { in_kroner }
 
 pub fn show(edit app: App) {
@@ -25,7 +26,7 @@ pub fn show(edit app: App) {
     ui.text(finding.text, style: palette.for_level(finding.level))
   }
 
-  if app.proposal?.tradeoff is some(tradeoff) { ui.text(tradeoff.sentence()) }
+  if app.proposal?.origin is some(:planned(some(tradeoff))) { ui.text(tradeoff.sentence()) }
   show_bill(night)
   if app.draft is none { handle_arrows(edit app, night) }
 }
@@ -52,10 +53,13 @@ fn proposal_hint(entered: Night, proposal: Proposal) -> Text {
     return "No whole hour is left before the car leaves."
   }
 
-  if proposal.repeats is some(evening) {
-    return "Repeats the charging from {calendar.day_name(evening)}."
+  match proposal.origin {
+    :planned(_) => plan_hint(entered, proposal)
+    :repeated(evening) => "Repeats the charging from {calendar.day_name(evening)}."
   }
+}
 
+fn plan_hint(entered: Night, proposal: Proposal) -> Text {
   saving =
     in_kroner(bill.night_cost(entered) - bill.night_cost(entered.with_schedule(proposal.plan)))
   comparison = if saving >= 0 { "{saving} kr less" } else { "{-saving} kr more" }

@@ -500,7 +500,7 @@ test "r copies the last charging whenever that keeps the rules, and changes noth
 // Presses r, and then Enter after a wait.
 fn expect_a_repeat(world: World, wait: Duration) {
   var app = App.new(world.family.household, world.family.evening)
-  app.propose_repeat(world.now)
+  app.propose(:repeat, world.now)
   expect_shown(app, world)
   shown = copy (app.proposal else return).plan
 
@@ -532,7 +532,9 @@ fn expect_shown(app: App, world: World) {
   }
 
   if world.may_be_proposed(plan) {
-    expect app.proposal is some(proposal) and proposal.plan == plan and proposal.repeats == earlier
+    expect app.proposal is some(proposal)
+      and proposal.plan == plan
+      and proposal.origin == :repeated(earlier)
   } else {
     expect app.proposal is none and app.message.starts_with("No plan: ")
   }

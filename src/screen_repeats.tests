@@ -1,5 +1,6 @@
 // Repeating an earlier night's charging with r.
 import time
+import ./app { Page }
 import ./drawn
 import ./example
 import ./helpers { at, evening }
@@ -8,7 +9,6 @@ import ./night { Night }
 import ./sitting { Sitting, aiming, cells, charging, down, escape, home_key, need_of, right }
 import ./timers
 import ./units
-import ./app
 
 const aimed_charging = "22:2.1 23:2.5 00:3.9 01:1.9 02:1.9 03:1.9 04:3.9 05:3.9"
 const repeats_the_14th = "\nRepeats the charging from Wed 14 Jan.\n"
@@ -109,7 +109,7 @@ test "a repeat skips 02:00 with the clocks, and takes 01:00's power for it the n
 
 test "r is among the keys on every page, and works from there" {
   var sitting = after_aimed_plan()
-  expect sitting.press("\t".repeat(each(0..app.Page.all.size)))
+  expect sitting.press("\t".repeat(each(0..Page.all.size)))
     .ends_with("p plan  r as before  q print and quit")
   expect sitting.press("r").contains(repeats_the_14th) and sitting.app.page is :grid
 }

@@ -27,7 +27,7 @@ pub fn show(edit app: App, now: Moment) -> Bool {
 
   // A message takes the hint's place, but a repeat always names its night.
   if not app.message.is_empty() { ui.text(app.message, style: palette.for_level(:caution)) }
-  if app.message.is_empty() or app.proposal?.repeats is not none {
+  if app.message.is_empty() or app.proposal?.origin is some(:repeated(_)) {
     ui.label(hint(app), style: palette.accent)
   }
 
@@ -76,8 +76,8 @@ fn handle_keys(edit app: App, now: Moment) {
   if app.page is :grid and ui.is_pressed(:char(']'), help: "next night") { app.change_night(1) }
   if ui.is_pressed(:tab, help: "next page") { app.turn_page(1) }
   if ui.is_pressed(:tab, mods: :shift) { app.turn_page(-1) }
-  if ui.is_pressed(:char('p'), help: "plan") { app.propose(now) }
-  if ui.is_pressed(:char('r'), help: "as before") { app.propose_repeat(now) }
+  if ui.is_pressed(:char('p'), help: "plan") { app.propose(:best_plan, now) }
+  if ui.is_pressed(:char('r'), help: "as before") { app.propose(:repeat, now) }
 }
 
 fn handle_changes(edit app: App) {
