@@ -5,7 +5,7 @@ import ./fields { Field }
 import ./home { Appliance, Usage }
 import ./household { Household }
 import ./night { Hour, Night }
-import ./plan_rules { is_past_departure, keeps_the_rules, open_hours }
+import ./plan_rules { is_night_over, keeps_the_rules, open_hours }
 import ./proposals { Proposal, Request }
 import ./repeat
 import ./units
@@ -199,7 +199,7 @@ pub fn App.propose(edit self, request: Request, now: Moment) {
       and repeat.is_repeat(@night(), open_hours(@night(), now), earlier, proposal.plan)
   }
 
-  claim @is_for_the_past() == (@proposal is not none and is_past_departure(@night(), now))
+  claim @shows_hindsight_plan() == (@proposal is not none and is_night_over(@night(), now))
 
   @page = :grid
   @proposal = proposals.make(request, @household, @night(), now) catch refusal {
@@ -209,7 +209,7 @@ pub fn App.propose(edit self, request: Request, now: Moment) {
 }
 
 // Whether the plan on the screen was asked for after the car had left.
-spec fn App.is_for_the_past(self) -> Bool {
+spec fn App.shows_hindsight_plan(self) -> Bool {
   @proposal is some(proposal) and proposal.window.is_over()
 }
 
@@ -224,7 +224,7 @@ pub fn App.accept(edit self, now: Moment) {
   }
 
   // Once the car has left, a plan from before that is neither stored nor replaced by another.
-  claim if is_past_departure((old self).night(), now) and not (old self).is_for_the_past() {
+  claim if is_night_over((old self).night(), now) and not (old self).shows_hindsight_plan() {
     identical(@household, old @household) and @proposal is none
   }
 

@@ -17,7 +17,7 @@ pub fn open_hours(night: Night, now: Moment) -> Window {
   claim result.end <= night.hours.size
   claim every hour in night.hours[..result.end] { not has_left(night, hour) }
   claim if night.hours.get(result.end) is some(hour) { has_left(night, hour) }
-  claim result.is_over() == is_past_departure(night, now)
+  claim result.is_over() == is_night_over(night, now)
 
   // It begins with the first hour that can be used.
   claim every at in 0..result.end {
@@ -44,7 +44,7 @@ spec fn has_left(night: Night, hour: Hour) -> Bool {
 }
 
 // Whether every hour before the car's departure has ended.
-pub spec fn is_past_departure(night: Night, now: Moment) -> Bool {
+pub spec fn is_night_over(night: Night, now: Moment) -> Bool {
   every at, hour in night.hours {
     hour.start + 1h <= now or any earlier in 0..=at { has_left(night, night.hours[earlier]) }
   }

@@ -56,7 +56,7 @@ pub fn propose(night: Night, now: Moment, aims: Aims?) -> List<Usage> {
   // stays as it was, apart from any charging for which the car wasn't there.
   claim if succeeds {
     every at, hour in night.hours {
-      if is_past(night, hour, now) {
+      if is_hour_spent(night, hour, now) {
         result[at]
           == Usage { ..hour.usage, car: if night.is_plugged_in(hour) { hour.usage.car } else { 0 } }
       } else {
@@ -104,7 +104,7 @@ pub fn propose(night: Night, now: Moment, aims: Aims?) -> List<Usage> {
   }
 
   // What's past is never the reason, since nobody can mend it.
-  claim if fails Refusal.over_fuse(hour) { not is_past(night, hour, now) }
+  claim if fails Refusal.over_fuse(hour) { not is_hour_spent(night, hour, now) }
 
   window = open_hours(night, now)
   if night.hours[window.start..window.end].first_where(hour => hour.price is none) is some(hour) {
@@ -141,7 +141,7 @@ pub proof fn an_aim_costs_no_charge(night: Night, now: Moment, aims: Aims) {
 }
 
 // Whether an hour has ended, in a night that isn't over.
-spec fn is_past(night: Night, hour: Hour, now: Moment) -> Bool {
+spec fn is_hour_spent(night: Night, hour: Hour, now: Moment) -> Bool {
   hour.start + 1h <= now
     and any other in night.hours[..open_hours(night, now).end] { other.start + 1h > now }
 }
