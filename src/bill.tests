@@ -1,4 +1,5 @@
 import ./helpers { at, quiet_night }
+import ./step_up { step_lines }
 import ./units { Kw }
 
 fn fees(night: Night) -> List<Fee> { current_fees(night).map(monthly => monthly.fee) }

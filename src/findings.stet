@@ -4,6 +4,7 @@ import ./bill
 import ./calendar
 import ./home { Appliance }
 import ./night { Hour, Night }
+import ./step_up
 
 pub type Level = fine | caution | danger
 
@@ -119,7 +120,7 @@ fn step(night: Night) -> Finding {
     result.level is :fine and result.text.starts_with("The appliances don't raise")
   }
 
-  lines = bill.step_lines(night)
+  lines = step_up.step_lines(night)
   hours = hours_where(night, hour => lines.is_reached(night, hour))
     else return Finding { level: :fine, text: "The appliances don't raise the monthly fee." }
   Finding {

@@ -2,12 +2,13 @@
 import extra/tui { Frame, Run, Style }
 import ./aim { Aims }
 import ./app { Cursor, Row, rows }
-import ./bill { StepLines }
+import ./bill
 import ./calendar
 import ./findings { Level }
 import ./home { Appliance }
 import ./night { Hour, Night }
 import ./palette { muted, plain, strong }
+import ./step_up { StepLines }
 import ./units { Kw }
 
 const title_width = 10
@@ -68,7 +69,7 @@ fn visible_columns(night: Night, cursor: Cursor, width: Int) -> List<Column> {
 }
 
 pub fn draw_cells(edit frame: Frame, night: Night, cursor: Cursor) {
-  steps = bill.step_lines(night)
+  steps = step_up.step_lines(night)
   columns = visible_columns(night, cursor, frame.columns)
   marks_at = mark_line(night)
   draw_headings(edit frame, night, cursor, columns)
@@ -201,7 +202,7 @@ fn level_of(night: Night, steps: StepLines, hour: Hour) -> Level {
 
 // Draws the loads as bars, in front of a dashed line where the fee steps up.
 pub fn draw_bars(edit frame: Frame, night: Night, cursor: Cursor) {
-  steps = bill.step_lines(night)
+  steps = step_up.step_lines(night)
   top = night.hours
       .map(hour => max(night.load(hour), reachable_step(night, steps, hour) else 0))
       .max()
