@@ -1,9 +1,10 @@
 // What aiming for a step means for each of a night's months: the step that it can still end in, and
 // the ceiling that keeps it there.
 import time { Date, YearMonth }
-import ./bill { DailyPeaks }
 import ./calendar
 import ./night { Hour, Night }
+import ./night_peaks { DailyPeaks, idle_peaks, readings_with }
+import ./peak_fee
 import ./peaks { Reading }
 import ./units { Kw, Load, MeteredKw, Peak }
 
@@ -46,7 +47,7 @@ pub fn aiming_for(night: Night, wanted: Size) -> Aims {
 
 fn month_aim(night: Night, month: YearMonth, wanted: Size) -> Aim {
   // It's the step that's wanted, unless even days with no use would end the month above that.
-  claim result.step == max(wanted, final_step(night, bill.idle_peaks(night), month, 0))
+  claim result.step == max(wanted, final_step(night, idle_peaks(night), month, 0))
   claim (result.ceiling is none) == (result.step == night.tariff.steps.size - 1)
 
   // The ceiling leaves the margin free below the room.
@@ -55,17 +56,17 @@ fn month_aim(night: Night, month: YearMonth, wanted: Size) -> Aim {
     ceiling == max(room(night, month, result.step) - night.home.margin, 0)
   }
 
-  step = max(wanted, final_step(night, bill.idle_peaks(night), month, 0))
+  step = max(wanted, final_step(night, idle_peaks(night), month, 0))
   if step + 1 == night.tariff.steps.size { return Aim { month, step, ceiling: none } }
   Aim { month, step, ceiling: max(room(night, month, step) - night.home.margin, 0) }
 }
 
 fn room(night: Night, month: YearMonth, step: Size) -> Total {
   // It's safe, and 0.1 kW more wouldn't be.
-  claim result == 0 or final_step(night, bill.idle_peaks(night), month, result) <= step
-  claim result == 999.9 or final_step(night, bill.idle_peaks(night), month, result + 0.1) > step
+  claim result == 0 or final_step(night, idle_peaks(night), month, result) <= step
+  claim result == 999.9 or final_step(night, idle_peaks(night), month, result + 0.1) > step
 
-  idle = bill.idle_peaks(night)
+  idle = idle_peaks(night)
   highest_total_where(total => final_step(night, idle, month, total) <= step)
 }
 
@@ -79,10 +80,10 @@ pub proof fn the_ceiling_keeps_the_aim(night: Night, wanted: Size, aim: Aim, to_
       and (if aim.ceiling is some(ceiling) { to_come[at].peak.units <= ceiling.units * 10 })
   }
 
-  claim step_with(night, bill.idle_peaks(night), aim.month, to_come) <= aim.step
+  claim step_with(night, idle_peaks(night), aim.month, to_come) <= aim.step
 
   ceiling = aim.ceiling else return
-  idle = bill.idle_peaks(night)
+  idle = idle_peaks(night)
   total = room(night, aim.month, aim.step)
   prove ceiling <= total
   prove final_step(night, idle, aim.month, total) <= aim.step
@@ -101,8 +102,8 @@ proof fn higher_days_never_step_down(
 
   claim step_with(night, tonight, month, low) <= step_with(night, tonight, month, high)
 
-  so_far = bill.readings_with(night, tonight)
-  bill.higher_readings_never_step_down(night.tariff, so_far + low, so_far + high, month)
+  so_far = readings_with(night, tonight)
+  peak_fee.higher_readings_never_step_down(night.tariff, so_far + low, so_far + high, month)
 }
 
 // Whether either month's aim would be lost if the night had these peaks.
@@ -117,7 +118,7 @@ fn final_step(night: Night, tonight: DailyPeaks, month: YearMonth, total: Total)
 }
 
 fn step_with(night: Night, tonight: DailyPeaks, month: YearMonth, to_come: [Reading]) -> Size {
-  bill.monthly_fee(night.tariff, bill.readings_with(night, tonight) + to_come, month).step
+  peak_fee.monthly_fee(night.tariff, readings_with(night, tonight) + to_come, month).step
 }
 
 fn reaching(night: Night, month: YearMonth, total: Total) -> List<Reading> {

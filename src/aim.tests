@@ -83,6 +83,6 @@ test "a month whose remaining days keep under the ceiling is billed in its aim o
     // A night with no use at all shows the bill as the other days leave it.
     last = aim.month.last_day()
     ended.set_schedule(last, model.hours(last).map(_ => home.Usage {}))
-    expect bill.current_fees(ended.night(last))[0].step <= aim.step
+    expect peak_fee.current_fees(ended.night(last))[0].step <= aim.step
   }
 }

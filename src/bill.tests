@@ -1,6 +1,8 @@
+// These also cover the monthly fee and the step lines, on the same nights.
 import ./helpers { at, quiet_night }
+import ./peaks { Reading }
 import ./step_up { step_lines }
-import ./units { Kw }
+import ./units { Kw, MeteredKw }
 
 fn fees(night: Night) -> List<Fee> { current_fees(night).map(monthly => monthly.fee) }
 

@@ -2,20 +2,21 @@
 import time { Date }
 import extra/term_ui as ui
 import ./app { App }
-import ./bill { MonthlyFee }
 import ./calendar
 import ./fields { Field, Setting }
 import ./home { Home }
 import ./household { Household }
 import ./night { Night }
+import ./night_peaks
 import ./palette
+import ./peak_fee { MonthlyFee }
 import ./tariff { Tariff }
 
 data Line { title: Text, value: Text, unit: Text = "", remark: Text = "" }
 
 pub fn show(edit app: App) {
   night = app.night()
-  fees = bill.current_fees(night)
+  fees = peak_fee.current_fees(night)
   lines = app.fields().map(field => line_for(field, app.household, night, fees))
   selected = ui.list(app.page.name, lines.size, app.selected, takes_focus: false, position => {
     line = lines[position]
@@ -43,7 +44,7 @@ fn peak_line(day: Date, household: Household, night: Night, fees: [MonthlyFee]) 
   entered = household.peaks.get(day)
   counted = fees.flat_map(monthly => monthly.counted)
   remark = match counted.first_where(reading => reading.day == day) {
-    none if entered is none and bill.peak_on(night, day) is some(peak) =>
+    none if entered is none and night_peaks.peak_on(night, day) is some(peak) =>
       "  {peak} kW from the grid"
     none => ""
     some(reading) if entered == reading.peak => "◂ counts"

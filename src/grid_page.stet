@@ -9,6 +9,7 @@ import ./grid
 import ./home { Appliance }
 import ./night { Hour, Night }
 import ./palette
+import ./peak_fee
 import ./proposals { Proposal }
 import ./units { in_kroner }
 
@@ -98,7 +99,7 @@ fn show_bill(night: Night) {
     in_kroner(bill.night_cost(night)),
     "{energy} for energy, noon to noon + {bill.added_fee(night)} more in fee",
   )
-  for monthly in bill.current_fees(night) {
+  for monthly in peak_fee.current_fees(night) {
     peaks = monthly.counted.map(reading => reading.peak.text()).join(", ")
     detail =
       "step {night.tariff.step_name(monthly.step)}: peaks {peaks} average {monthly.average()}"

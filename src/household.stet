@@ -1,11 +1,11 @@
 // All that the family has entered, which is also what's saved.
 import json { Json }
 import time { Date }
-import ./bill
 import ./calendar { ClockHour, Evening }
 import ./habits
 import ./home { Home, Usage }
 import ./night { Hour, Night }
+import ./peak_fee
 import ./peaks { Reading }
 import ./tariff { Tariff }
 import ./units { Peak, Price, as_peak }
@@ -104,7 +104,7 @@ spec fn Household.hundredths_outside(self, shown: [Hour], start: Moment) -> Int?
 }
 
 pub proof fn no_entered_peak_is_overlooked(household: Household, evening: Evening) {
-  claim if household.night(evening) returns night and bill.current_fees(night) returns fees {
+  claim if household.night(evening) returns night and peak_fee.current_fees(night) returns fees {
     every monthly in fees {
       every day, peak in household.peaks { monthly.allows_for(day, peak.units) }
     }
@@ -116,7 +116,7 @@ pub proof fn no_other_night_is_overlooked(household: Household, evening: Evening
   require not household.peaks.has(day)
 
   claim if household.night(evening) returns night
-      and bill.current_fees(night) returns fees
+      and peak_fee.current_fees(night) returns fees
       and calendar.hours_on(day) returns starts {
     every start in starts {
       if household.usage.get(start) is some(usage)

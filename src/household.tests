@@ -2,6 +2,7 @@ import random
 import ./drawn
 import ./helpers { at, evening }
 import ./model
+import ./night_peaks
 
 fn with_hour(take household: Household, date: Str, clock: time.Hour, usage: Usage) -> Household {
   var schedule = household.night(evening(date)).schedule()
@@ -116,7 +117,7 @@ test "the fee for what was entered matches the model's, on any night" (seed: Int
   night = household.night(date)
   hours = model.hours(date)
   expect night.hours.map(hour => night.day_of(hour)) == hours.map(hour => hour.day)
-  expect bill.current_fees(night).map(monthly => monthly.fee) == model.fees(
+  expect peak_fee.current_fees(night).map(monthly => monthly.fee) == model.fees(
     household,
     model.peaks_without(household, date),
     hours,
@@ -138,5 +139,5 @@ test "an average is compared with a step in hundredths, with each peak on its ow
   (third, fee) = each((Peak(4.99), 210), (Peak(5), 350))
   household.peaks[date.with_day(1)] = third
   night = household.night(date)
-  expect bill.total_fee(night, bill.daily_peaks(night)) == units.Kroner(fee)
+  expect peak_fee.total_fee(night, night_peaks.daily_peaks(night)) == units.Kroner(fee)
 }

@@ -8,9 +8,11 @@
 // with those either. A range is of the peaks in just the hours where the plan puts something, since
 // the other hours may be above the ceiling without counting against it.
 import ./aim { Aims }
-import ./bill { DailyPeaks }
+import ./bill
 import ./home { Usage }
 import ./night { Hour, Night }
+import ./night_peaks { DailyPeaks }
+import ./peak_fee
 import ./plan_rules { Window, keeps_the_rules, open_hours }
 import ./schedule
 import ./units { Cost, Kw, Load }
@@ -117,7 +119,7 @@ pub fn propose(night: Night, now: Moment, aims: Aims?) -> List<Usage> {
     fail Refusal.over_fuse(hour)
   }
 
-  search = Search { night, window, fixed: bill.daily_peaks(fixed), aims }
+  search = Search { night, window, fixed: night_peaks.daily_peaks(fixed), aims }
   cheapest = schedule.best_under(night, window, search.highest()) else fail Refusal.no_room
   plan = search.best(cheapest)
     else Search { ..search, aims: none }.best(cheapest)
@@ -249,7 +251,7 @@ fn Search.score(self, plan: [Usage], own: DailyPeaks) -> Score {
     score.loses_aim = aims.are_lost_by(@night, peaks)
     score.over_ceiling = max(aims.evening.excess(own.evening), aims.morning.excess(own.morning))
   } else {
-    score.cost += units.as_cost(bill.total_fee(@night, peaks))
+    score.cost += units.as_cost(peak_fee.total_fee(@night, peaks))
   }
 
   score

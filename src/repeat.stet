@@ -1,9 +1,9 @@
 // Proposes a plan that repeats an earlier night's charging. That's never adjusted to fit, so a
 // repeat that would break one of a plan's rules is refused.
-import ./bill { DailyPeaks }
 import ./habits
 import ./home { Usage }
 import ./night { Hour, Night }
+import ./night_peaks { DailyPeaks }
 import ./plan_rules { Window, keeps_the_rules, open_hours }
 import ./schedule
 import ./units { Kw }

@@ -1,10 +1,10 @@
 // Finds the best schedule under a given limit for each day, by dynamic programming over the hours.
 // The limit only applies to the hours in which it puts something. It knows nothing of the monthly
 // fee.
-import ./bill { DailyPeaks }
 import ./costs { Costs, Offer }
 import ./home { Usage }
 import ./night { Night }
+import ./night_peaks { DailyPeaks }
 import ./plan_rules { Window }
 import ./units { Kw }
 

@@ -1,5 +1,5 @@
 // The ceiling, and plans that aim for a step.
-import ./bill
+import ./night_peaks
 import ./sitting {
   Sitting, aiming, cells, down, escape, marked_as_aim, need_of, right, screen_after, shift_tab,
 }
@@ -15,7 +15,7 @@ fn row_of(evening: Str, morning: Str) -> Text {
 fn peak_on_the_10th(peak: Str) -> Text { "\t{down.repeat(9)}{peak}\r{shift_tab}" }
 
 fn peaks_shown(sitting: Sitting) -> (units.Load, units.Load) {
-  peaks = bill.daily_peaks(sitting.app.shown_night())
+  peaks = night_peaks.daily_peaks(sitting.app.shown_night())
   (peaks.evening, peaks.morning)
 }
 

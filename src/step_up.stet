@@ -1,7 +1,9 @@
 // The total at which an hour raises the monthly fee, for the Step up at row, its marks and the
 // warning.
-import ./bill { DailyPeaks, added_fee, higher_peaks_never_cost_less, idle_peaks, total_fee }
+import ./bill { added_fee }
 import ./night { Hour, Night }
+import ./night_peaks { DailyPeaks, idle_peaks }
+import ./peak_fee { higher_peaks_never_cost_less, total_fee }
 import ./units { Load }
 
 type AllLoads = List<Load> where it.size == 4001 and every at, load in it { load.units == at }
