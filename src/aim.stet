@@ -6,6 +6,7 @@ import ./night { Hour, Night }
 import ./night_peaks { DailyPeaks, idle_peaks, readings_with }
 import ./peak_fee
 import ./peaks { Reading }
+import ./search
 import ./units { Kw, Load, MeteredKw, Peak }
 
 // A total that a day can reach. No day has a peak above 999.99 kW.
@@ -67,7 +68,9 @@ fn room(night: Night, month: YearMonth, step: Size) -> Total {
   claim result == 999.9 or final_step(night, idle_peaks(night), month, result + 0.1) > step
 
   idle = idle_peaks(night)
-  highest_total_where(total => final_step(night, idle, month, total) <= step)
+  too_high = search.lowest_where(0.1, 999.9, total => final_step(night, idle, month, total) > step)
+    else return 999.9
+  too_high - 0.1
 }
 
 // If no remaining day's peak passes the ceiling, the month ends in its aim or lower. `to_come` has
@@ -132,17 +135,4 @@ fn remaining_days(night: Night, month: YearMonth) -> List<Date> {
   }
 
   calendar.days_of(month).filter(day => day >= night.evening)
-}
-
-fn highest_total_where(is_safe: fn(Total) -> Bool) -> Total {
-  claim result == 0 or is_safe(result)
-  claim result == 999.9 or not is_safe(result + 0.1)
-
-  var fitting = 0, too_high = 10_000
-  while too_high - fitting > 1 {
-    middle = (fitting + too_high) / 2
-    if is_safe(Kw.units(middle)) { fitting = middle } else { too_high = middle }
-  }
-
-  Kw.units(fitting)
 }

@@ -4,11 +4,8 @@ import ./bill { added_fee }
 import ./night { Hour, Night }
 import ./night_peaks { DailyPeaks, idle_peaks }
 import ./peak_fee { higher_peaks_never_cost_less, total_fee }
+import ./search
 import ./units { Load }
-
-type AllLoads = List<Load> where it.size == 4001 and every at, load in it { load.units == at }
-
-const all_loads: AllLoads = List.filled_by(4001, tenths => Load(units.Kw.units(tenths)))
 
 // For each day, the lowest load that raises the fee above the idle home's, if any load can.
 pub data StepLines { evening: Load?, morning: Load? }
@@ -110,18 +107,7 @@ spec fn raise_the_fee(night: Night, first: Hour, second: Hour) -> Bool {
 }
 
 fn lowest_load_where(is_too_high: fn(Load) -> Bool) -> Load? {
-  claim if result is some(load) {
-    is_too_high(load) and (load == 0 or not is_too_high(load - 0.1))
-  }
-
-  claim if result is none { not is_too_high(400) }
-
-  at = all_loads.partition_point(load => not is_too_high(load))
-  prove if at > 0 {
-    all_loads[at - 1].units == at - 1 and not is_too_high(all_loads[at - 1])
-  }
-
-  all_loads.get(at)
+  Load(try search.lowest_where(0, 400, load => is_too_high(load)))
 }
 
 pub fn StepLines.on_day_of(self, hour: Hour) -> Load? {
