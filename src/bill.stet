@@ -4,7 +4,7 @@ import ./home { Usage }
 import ./night { Hour, Night }
 import ./night_peaks { daily_peaks, idle_peaks, readings_with }
 import ./peak_fee {
-  current_fees, higher_readings_never_cost_less, monthly_fee, monthly_fees, total_fee,
+  current_fees, higher_readings_never_step_down, monthly_fee, monthly_fees, total_fee,
 }
 import ./units { Cost, Fee, Kroner, cost_of }
 
@@ -63,13 +63,16 @@ pub proof fn no_rise_is_unexplained(night: Night) {
 
   idle = readings_with(night, idle_peaks(night))
   running = readings_with(night, daily_peaks(night))
-  higher_readings_never_cost_less(night.tariff, idle, running, night.evening.year_month())
-  higher_readings_never_cost_less(night.tariff, idle, running, night.morning().year_month())
+  higher_readings_never_step_down(night.tariff, idle, running, night.evening.year_month())
+  higher_readings_never_step_down(night.tariff, idle, running, night.morning().year_month())
 
   without_appliances = monthly_fees(night, idle_peaks(night))
   prove every at, monthly in current_fees(night) {
-    without_appliances[at].month == monthly.month
-      and (if added_fee(night) <= 0 { without_appliances[at].fee == monthly.fee })
+    without_appliances[at].month == monthly.month and without_appliances[at].fee <= monthly.fee
+  }
+
+  prove every at, monthly in current_fees(night) {
+    if added_fee(night) <= 0 { without_appliances[at].fee == monthly.fee }
   }
 
   prove every monthly in without_appliances {

@@ -107,24 +107,11 @@ pub proof fn higher_peaks_never_cost_less(night: Night, low: DailyPeaks, high: D
 
   less = readings_with(night, low)
   more = readings_with(night, high)
-  higher_readings_never_cost_less(night.tariff, less, more, night.evening.year_month())
-  higher_readings_never_cost_less(night.tariff, less, more, night.morning().year_month())
+  higher_readings_never_step_down(night.tariff, less, more, night.evening.year_month())
+  higher_readings_never_step_down(night.tariff, less, more, night.morning().year_month())
 }
 
-pub proof fn higher_readings_never_cost_less(
-  rates: Tariff,
-  low: [Reading],
-  high: [Reading],
-  month: YearMonth,
-) {
-  require peaks.is_no_higher(low, high)
-  require low.any(reading => reading.is_in(month))
-
-  claim monthly_fee(rates, low, month).fee <= monthly_fee(rates, high, month).fee
-
-  peaks.higher_readings_count_for_more(low, high, month)
-}
-
+// Higher readings on the same days never give a month a lower step, or a lower fee.
 pub proof fn higher_readings_never_step_down(
   rates: Tariff,
   low: [Reading],
@@ -135,6 +122,13 @@ pub proof fn higher_readings_never_step_down(
   require low.any(reading => reading.is_in(month))
 
   claim monthly_fee(rates, low, month).step <= monthly_fee(rates, high, month).step
+  claim monthly_fee(rates, low, month).fee <= monthly_fee(rates, high, month).fee
 
+  // The peaks that count add up to at least as much, and the fee only goes by their average.
   peaks.higher_readings_count_for_more(low, high, month)
+  tariff.using_less_never_costs_more(
+    rates,
+    counted_peaks(low, month).map(reading => reading.peak),
+    counted_peaks(high, month).map(reading => reading.peak),
+  )
 }

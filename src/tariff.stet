@@ -50,6 +50,8 @@ pub fn Tariff.step_for(self, peaks: [Peak]) -> Size {
     else panic("the first step begins at zero")
 }
 
+// This compares any two sets of peaks by their totals. The claims in peak_fee only compare readings
+// that are no higher on each day, so they don't cover 9 and 1 kW against 5 and 6.
 pub proof fn using_less_never_costs_more(tariff: Tariff, less: [Peak], more: [Peak]) {
   require 1 <= less.size <= 3 and less.size == more.size
   require less.sum(peak => peak.units) <= more.sum(peak => peak.units)
