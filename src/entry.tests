@@ -5,6 +5,47 @@ import ./example
 import ./sitting { Sitting, backspace, down, home_key, left, pasted }
 import ./units { Kroner, Kw, Ore }
 
+test "each reader refuses what's outside its range, and says what that is" {
+  expect prices("10000") fails Mistake {
+    message: `"10000" isn't a price from -999 to 9999 øre, with two decimals at most.`,
+  }
+
+  expect power("100") fails Mistake {
+    message: `"100" isn't from 0 to 99.9 kW, with one decimal at most.`,
+  }
+
+  expect rating("0") fails Mistake {
+    message: `"0" isn't from 0.1 to 99.9 kW, with one decimal at most.`,
+  }
+
+  expect margin("10") fails Mistake {
+    message: `"10" isn't from 0 to 9.9 kW, with one decimal at most.`,
+  }
+
+  expect charge("251") fails Mistake {
+    message: `"251" isn't from 0 to 250 kWh, with one decimal at most.`,
+  }
+
+  expect peak("1000") fails Mistake {
+    message: `"1000" isn't from 0 to 999.99 kW, with two decimals at most.`,
+  }
+
+  expect fee("-1") fails Mistake {
+    message: `"-1" isn't from 0 to 99999 kr, with two decimals at most.`,
+  }
+}
+
+test "only money is refused for a third decimal of 0" {
+  expect peak("1.450") == 1.45 and power("1.400") == 1.4
+  expect fee("1.450") fails Mistake { .. }
+  expect prices("1.450") fails Mistake { .. }
+}
+
+test "only a single space can be one after the thousands" {
+  expect prices("5 120") fails Mistake { .. }
+  expect prices("5{each("  ", ";", " ; ", "\t", "\x0c")}120") == [5, 120]
+}
+
 data Spelling { thousands: Text, decimal_mark: Text }
 
 const spellings: List<Spelling> = [
