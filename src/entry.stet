@@ -64,14 +64,28 @@ fn read_money<D: Decimal>(typed: Str) -> D? {
   read_number<D>(typed)
 }
 
+// Reads a number with `read`, and keeps it if `in_range` does. `what` says what both allow.
+fn amount<D: Decimal, T: Owned>(
+  typed: Str,
+  read: fn(Str) -> D?,
+  in_range: fn(D) -> T?,
+  what: Str,
+) -> T {
+  number = read(typed) else fail expected(what, typed)
+  in_range(number) else fail expected(what, typed)
+}
+
 fn price(typed: Str) -> Price {
-  if read_money<Ore>(typed) is some(number) and Price.of(number) is some(valid) { return valid }
-  fail expected("a price from -999 to 9999 øre, with two decimals at most", typed)
+  amount(
+    typed,
+    read_money<Ore>,
+    Price.of,
+    "a price from -999 to 9999 øre, with two decimals at most",
+  )
 }
 
 pub fn power(typed: Str) -> Power {
-  if read_number<Kw>(typed) is some(number) and Power.of(number) is some(valid) { return valid }
-  fail expected("from 0 to 99.9 kW, with one decimal at most", typed)
+  amount(typed, read_number<Kw>, Power.of, "from 0 to 99.9 kW, with one decimal at most")
 }
 
 pub fn charging_power(typed: Str, charger: Charger) -> Power {
@@ -81,31 +95,23 @@ pub fn charging_power(typed: Str, charger: Charger) -> Power {
 }
 
 pub fn rating(typed: Str) -> Rating {
-  if read_number<Kw>(typed) is some(number) and Rating.of(number) is some(valid) { return valid }
-  fail expected("from 0.1 to 99.9 kW, with one decimal at most", typed)
+  amount(typed, read_number<Kw>, Rating.of, "from 0.1 to 99.9 kW, with one decimal at most")
 }
 
 pub fn margin(typed: Str) -> Margin {
-  if read_number<Kw>(typed) is some(number) and Margin.of(number) is some(valid) { return valid }
-  fail expected("from 0 to 9.9 kW, with one decimal at most", typed)
+  amount(typed, read_number<Kw>, Margin.of, "from 0 to 9.9 kW, with one decimal at most")
 }
 
 pub fn charge(typed: Str) -> Charge {
-  if read_number<Kw>(typed) is some(number) and Charge.of(number) is some(valid) { return valid }
-  fail expected("from 0 to 250 kWh, with one decimal at most", typed)
+  amount(typed, read_number<Kw>, Charge.of, "from 0 to 250 kWh, with one decimal at most")
 }
 
 pub fn peak(typed: Str) -> Peak {
-  if read_number<MeteredKw>(typed) is some(number) and Peak.of(number) is some(valid) {
-    return valid
-  }
-
-  fail expected("from 0 to 999.99 kW, with two decimals at most", typed)
+  amount(typed, read_number<MeteredKw>, Peak.of, "from 0 to 999.99 kW, with two decimals at most")
 }
 
 pub fn fee(typed: Str) -> Fee {
-  if read_money<Kroner>(typed) is some(number) and Fee.of(number) is some(valid) { return valid }
-  fail expected("from 0 to 99999 kr, with two decimals at most", typed)
+  amount(typed, read_money<Kroner>, Fee.of, "from 0 to 99999 kr, with two decimals at most")
 }
 
 pub fn clock_hour(typed: Str) -> time.Hour {
