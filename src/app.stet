@@ -145,7 +145,8 @@ pub fn App.submit(edit self) {
 
 fn App.enter(edit self, typed: Str) {
   field = @field() else return @enter_cells(typed)
-  [word] = entry.words(typed) else fail Mistake { message: "Type just one number here." }
+  [word] = entry.list_without_gaps(typed)
+    else fail Mistake { message: "Type just one number here." }
   if field.enter(edit @household, word) is some(notice) { @message = notice }
   @selected = min(@selected + 1, @fields().size - 1)
 }
@@ -154,7 +155,7 @@ fn App.enter(edit self, typed: Str) {
 fn App.enter_cells(edit self, typed: Str) {
   if @row() is :price { return @fill_prices(entry.prices(typed)) }
 
-  words = entry.words(typed)
+  words = entry.list_without_gaps(typed)
   var schedule = @night().schedule()
   room = schedule.size - @cursor.hour
   if words.size > room {

@@ -9,8 +9,12 @@ pub data Mistake { message: Text }
 
 fn expected(what: Str, typed: Str) -> Mistake { Mistake { message: "\"{typed}\" isn't {what}." } }
 
-// Splits a list of numbers. A comma can't separate them, since it's the Norwegian decimal mark.
-pub fn words(typed: Str) -> List<Text> {
+// Returns the words of a list of numbers, unless it has none, or an empty cell before the last.
+pub fn list_without_gaps(typed: Str) -> List<Text> { words_in(pieces_without_gaps(typed)) }
+
+// Cuts a list at each space and each cell's end. A comma can't separate numbers, since it's the
+// Norwegian decimal mark. An empty piece lies between two words, unless just one space does.
+fn pieces_without_gaps(typed: Str) -> List<Text> {
   all_cells = cells(typed)
   last = all_cells.find_last_where(cell => not cell.is_blank())
     else fail Mistake { message: "Type a number, or press Esc." }
@@ -20,7 +24,12 @@ pub fn words(typed: Str) -> List<Text> {
     fail Mistake { message: "A cell is empty, so nothing was entered. Fill it in, or press Esc." }
   }
 
-  all_cells[..=last].flat_map(cell => cell.words().map(word => Text(word)))
+  all_cells[..=last].flat_map(cell => cell.split(' ').map(piece => Text(piece)) + [""])
+}
+
+// A piece is one word or none, unless a pasted form feed divides it.
+fn words_in(pieces: [Text]) -> List<Text> {
+  pieces.flat_map(piece => piece.words().map(word => Text(word)))
 }
 
 // Splits a row or a column into its cells, and keeps those that are empty.
@@ -37,21 +46,18 @@ pub fn with_paste(line: Str, pasted: Str) -> Text {
 }
 
 pub fn prices(typed: Str) -> List<Price> {
-  found = words(typed)
+  pieces = pieces_without_gaps(typed)
 
   // Norwegians put a space after the thousands, and a wrong guess would move every later price.
-  for cell in cells(typed) {
-    pieces = cell.split(' ').list()
-    for at in 1..pieces.size {
-      if could_be_one_price(pieces[at - 1], pieces[at]) {
-        fail Mistake {
-          message: "\"{pieces[at - 1]} {pieces[at]}\" could be one price or two. Remove the space, or put ; there.",
-        }
+  for at in 1..pieces.size {
+    if could_be_one_price(pieces[at - 1], pieces[at]) {
+      fail Mistake {
+        message: "\"{pieces[at - 1]} {pieces[at]}\" could be one price or two. Remove the space, or put ; there.",
       }
     }
   }
 
-  found.map(word => price(word))
+  words_in(pieces).map(word => price(word))
 }
 
 fn could_be_one_price(thousands: Str, rest: Str) -> Bool {
@@ -121,8 +127,8 @@ pub fn clock_hour(typed: Str) -> time.Hour {
 
 expect clock_hour(each("7", "07:00")) == 7
 expect clock_hour(each("24", "7:30")) fails Mistake { .. }
-expect words(" 1,5;2\t3\r\n") == ["1,5", "2", "3"]
-expect words(each("", " ; ;")) fails Mistake { message: "Type a number, or press Esc." }
+expect list_without_gaps(" 1,5;2\t3\r\n") == ["1,5", "2", "3"]
+expect list_without_gaps(each("", " ; ;")) fails Mistake { message: "Type a number, or press Esc." }
 expect price("-0,35") == -0.35
 expect price(each("10000", "1.234", "kr", "99999999999999999999999")) fails Mistake { .. }
 expect power(each("-0.1", "100", "1.25")) fails Mistake { .. }
