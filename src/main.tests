@@ -114,6 +114,32 @@ test "the aim and the margin set each night's ceiling, and outlast a restart" wi
   })
 }
 
+test "the example runs as README.md shows" with scenarios {
+  on_machine(() => {
+    program = start("--example")
+    press(program, "", "This night     223.04 kr")
+    program.type_text("p\rq")
+    expect program.wait_for_exit(10s) == 0
+    expect printed_by(program).trim() == """
+      Timer settings, Wed 14 Jan to Thu 15 Jan 2026
+
+      Car           Thu 00:00  on at 5.0 kW
+                    Thu 01:00  change to 3.0 kW
+                    Thu 04:00  change to 5.0 kW
+                    Thu 05:00  change to 3.0 kW
+                    Thu 06:00  off
+      Water heater  Thu 01:00  on
+                    Thu 04:00  off
+      Dishwasher    Wed 22:00  on
+                    Thu 00:00  off
+
+      The car has its 22.0 kWh by 07:00.
+      The appliances don't raise the monthly fee.
+      Noon to noon adds 84.53 kr to the bill.
+      """
+  })
+}
+
 test "the example saves nothing" with scenarios {
   on_machine(() => {
     program = start("--example")

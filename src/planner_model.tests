@@ -1,5 +1,5 @@
-// Compares plans and repeats with the rules in NOTES.md, written out again here. The model counts
-// in tenths of a kW and thousandths of an øre, and calls none of the program's rules.
+// Compares plans and repeats with the rules in README.md and NOTES.md, written out again here. The
+// model counts in tenths of a kW and thousandths of an øre, and calls none of the program's rules.
 import random { Rng }
 import time
 import ./aim
